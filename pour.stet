@@ -1,0 +1,1 @@
+// Plans the pour of a tall concrete wall, for a planning program in C.
