@@ -1,0 +1,53 @@
+// The shape of the form, which turns heights into volumes and back.
+
+import ./units { Height, Length, Volume }
+
+// A box-shaped part of the form. Sections may be stacked or side by side, and fill to one level.
+pub data Section { bottom: Height, top: Height, length: Length, thickness: Length }
+
+// The volume that the form holds when it's filled to `level`.
+pub spec fn room_below(sections: [Section], level: Int) -> Int {
+  sections.sum(each => each.length * each.thickness * max(0, min(level, each.top) - each.bottom))
+}
+
+pub fn height(sections: [Section]) -> Height {
+  claim every section in sections { section.top <= result }
+  claim result == 0 or any section in sections { section.top == result }
+
+  var highest: Height = 0
+  for section in sections { highest = max(highest, section.top) }
+  highest
+}
+
+// It's an i128 because there's no limit on the number of sections.
+pub fn volume_below(sections: [Section], level: Height) -> i128 {
+  claim result == room_below(sections, level)
+
+  var volume: i128 = 0
+  for section in sections {
+    depth = min(level, section.top) - section.bottom
+    if depth > 0 { volume += section.length * section.thickness * depth }
+  }
+
+  volume
+}
+
+// Returns the level that a volume of concrete fills the form to, rounded up to a millimeter.
+pub fn level_of(sections: [Section], volume: Volume) -> Height {
+  proved require volume <= room_below(sections, height(sections))
+
+  claim result <= height(sections)
+  claim volume <= room_below(sections, result)
+  claim result == 0 or room_below(sections, result - 1) < volume
+
+  var low: Height = 0, high = height(sections)
+  while low < high {
+    invariant low <= high <= height(sections) and volume <= room_below(sections, high)
+    invariant low == 0 or room_below(sections, low - 1) < volume
+
+    middle = (low + high) / 2
+    if volume_below(sections, middle) < volume { low = middle + 1 } else { high = middle }
+  }
+
+  high
+}
