@@ -12,3 +12,13 @@ pub type Volume = Int where it >= 0
 
 // The Volume of a liter.
 export const liter = 1_000_000
+
+// Seconds on the caller's clock, which may be Unix time or count from the start of the day.
+pub type Time = Int where -1_000_000_000_000 <= it <= 1_000_000_000_000
+
+pub type Seconds = Int where 0 <= it <= 100_000_000
+
+pub type Celsius = Int where -100 <= it <= 100
+
+// Newtons per cubic meter. Ordinary concrete is about 24,000.
+pub type UnitWeight = Int where 1 <= it <= 100_000
