@@ -22,3 +22,5 @@ pub type Celsius = Int where -100 <= it <= 100
 
 // Newtons per cubic meter. Ordinary concrete is about 24,000.
 pub type UnitWeight = Int where 1 <= it <= 100_000
+
+pub type Newtons = Int where it >= 0

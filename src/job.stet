@@ -1,0 +1,121 @@
+// What the planning program supplies, and the reasons that it can be refused.
+
+import ./form { Section }
+import ./mix { Mix, pace_at }
+import ./units { Celsius, Height, Length, Newtons, Volume }
+
+// A tie rod, which holds the patch of form face from `bottom` to `top` that's `width` wide. The
+// patch usually reaches halfway to the next tie on each side. `capacity` is its safe working load.
+pub data Tie { bottom: Height, top: Height, width: Length, capacity: Newtons }
+
+// A Time that leaves room for the slowest mix to set.
+pub type DeliveryTime = Int where -100_000_000_000 <= it <= 100_000_000_000
+
+// One truckload.
+pub data Delivery {
+  // The caller's own number for the truck, which may make several deliveries.
+  truck: Int,
+  // A position in the job's mixes.
+  mix: Size,
+  volume: Volume,
+  temperature: Celsius,
+  mixed_at: DeliveryTime,
+  arrives_at: DeliveryTime,
+}
+
+pub type LitersPerHour = Int where 1 <= it <= 1_000_000_000
+
+// Millimeters below the new layer. At 0, the vibrator stays in that layer.
+pub type Reach = Int where 0 <= it <= 1_000_000
+
+// How the concrete is placed.
+pub data Crew { max_layer_depth: Length, pump_rate: LitersPerHour, vibrator_reach: Reach }
+
+pub data Job {
+  sections: List<Section>,
+  ties: List<Tie>,
+  mixes: List<Mix>,
+  // In the order that they're to be poured.
+  deliveries: List<Delivery>,
+  crew: Crew,
+}
+
+// Why a job can't be planned. Each case holds a height, or a position in one of the job's lists.
+pub type Problem =
+  | flat_section(Size)
+  | gap_in_form(Height)
+  | flat_tie(Size)
+  | gap_in_ties(Height)
+  | bad_stiffening_curve(Size)
+  | bad_warmth_curve(Size)
+  | workable_after_set(Size)
+  | unknown_mix(Size)
+  | temperature_off_curve(Size)
+  | arrives_before_mixed(Size)
+
+pub Problem is Shown {
+  fn text(self) -> Text {
+    match self {
+      :flat_section(at) => "sections[{at}] has its top at or below its bottom"
+      :gap_in_form(height) => "no section holds the concrete just above {height} mm"
+      :flat_tie(at) => "ties[{at}] has its top at or below its bottom"
+      :gap_in_ties(height) => "no tie holds the form just above {height} mm"
+      :bad_stiffening_curve(at) => "mixes[{at}] needs ages that rise, and shares that never do"
+      :bad_warmth_curve(at) => "mixes[{at}] needs temperatures that rise"
+      :workable_after_set(at) => "mixes[{at}] has to stop being workable before it sets"
+      :unknown_mix(at) => "deliveries[{at}] names a mix that isn't in the job"
+      :temperature_off_curve(at) => "deliveries[{at}] is too warm or too cold for its mix's curve"
+      :arrives_before_mixed(at) => "deliveries[{at}] arrives before it's mixed"
+    }
+  }
+}
+
+pub fn Job.validate(self) fails Problem {
+  validate_drawings(@sections, @ties)
+  for at, each in @mixes { validate_mix(each, at) }
+  for at, delivery in @deliveries { validate_delivery(delivery, at, @mixes) }
+}
+
+fn validate_drawings(sections: [Section], ties: [Tie]) fails Problem {
+  if sections.find_where(each => each.top <= each.bottom) is some(at) { fail :flat_section(at) }
+  if ties.find_where(tie => tie.top <= tie.bottom) is some(at) { fail :flat_tie(at) }
+
+  top = form.height(sections)
+  formed = unbroken_height(sections.map(section => (section.bottom, section.top)))
+  if sections.is_empty() or formed < top { fail :gap_in_form(formed) }
+
+  // Pressure on a band that no tie holds would go uncounted.
+  tied = unbroken_height(ties.map(tie => (tie.bottom, tie.top)))
+  if tied < top { fail :gap_in_ties(tied) }
+}
+
+// Returns how high the bands reach from the foot of the wall before there's a gap.
+fn unbroken_height(bands: [(Height, Height)]) -> Height {
+  var reached: Height = 0
+  for (bottom, top) in bands.sorted() {
+    if bottom > reached { break }
+    reached = max(reached, top)
+  }
+
+  reached
+}
+
+fn validate_mix(given: Mix, at: Size) fails Problem {
+  for next in 1..given.stiffening.size {
+    (younger, older) = (given.stiffening[next - 1], given.stiffening[next])
+    if older.age <= younger.age or older.share > younger.share { fail :bad_stiffening_curve(at) }
+  }
+
+  for next in 1..given.warmth.size {
+    (colder, warmer) = (given.warmth[next - 1], given.warmth[next])
+    if warmer.temperature <= colder.temperature { fail :bad_warmth_curve(at) }
+  }
+
+  if given.workable_for >= given.sets_after { fail :workable_after_set(at) }
+}
+
+fn validate_delivery(delivery: Delivery, at: Size, mixes: [Mix]) fails Problem {
+  its_mix = mixes.get(delivery.mix) else fail :unknown_mix(at)
+  if pace_at(its_mix.warmth, delivery.temperature) is none { fail :temperature_off_curve(at) }
+  if delivery.arrives_at < delivery.mixed_at { fail :arrives_before_mixed(at) }
+}

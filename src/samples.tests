@@ -1,0 +1,50 @@
+// A job with round numbers, so that tests can work out their answers by hand.
+
+import ./form { Section }
+import ./job { Crew, Delivery, Job, Tie }
+import ./mix { Mix, StiffeningPoint, WarmthPoint }
+import ./units { Newtons, liter }
+
+pub const hour = 3600
+
+// At 20 °C it's workable for 3 hours, and stiffens steadily until it sets at 4.
+pub const plain_mix = Mix {
+  unit_weight: 25_000,
+  stiffening: [StiffeningPoint { age: 4 * hour, share: 0 }],
+  warmth: [
+    WarmthPoint { temperature: 5, pace: 500 },
+    WarmthPoint { temperature: 20, pace: 1000 },
+    WarmthPoint { temperature: 35, pace: 2000 },
+  ],
+  workable_for: 3 * hour,
+  sets_after: 4 * hour,
+}
+
+// A load at 20 °C that arrives as soon as it's mixed.
+pub fn truckload(truck: Int, liters: Int, time: Int) -> Delivery {
+  Delivery {
+    truck,
+    mix: 0,
+    volume: liters * liter,
+    temperature: 20,
+    mixed_at: time,
+    arrives_at: time,
+  }
+}
+
+// A wall 4 m tall, with a tie for each square meter. A layer is a meter deep, holds 1,000 liters
+// and takes 6 minutes to pump.
+pub fn plain_job(capacity: Newtons, deliveries: [Delivery]) -> Job {
+  Job {
+    sections: [Section { bottom: 0, top: 4000, length: 4000, thickness: 250 }],
+    ties: List.filled_by(4, row => Tie {
+      bottom: row * 1000,
+      top: (row + 1) * 1000,
+      width: 1000,
+      capacity,
+    }),
+    mixes: [plain_mix],
+    deliveries,
+    crew: Crew { max_layer_depth: 1000, pump_rate: 10_000, vibrator_reach: 0 },
+  }
+}
