@@ -2,6 +2,7 @@
 
 import ./form { Section }
 import ./job { Crew, Delivery, Job, Tie }
+import ./layer { Layer }
 import ./mix { Mix, StiffeningPoint, WarmthPoint }
 import ./units { Newtons, liter }
 
@@ -47,4 +48,22 @@ pub fn plain_job(capacity: Newtons, deliveries: [Delivery]) -> Job {
     deliveries,
     crew: Crew { max_layer_depth: 1000, pump_rate: 10_000, vibrator_reach: 0 },
   }
+}
+
+// Layers of the plain mix, each a meter deep, and mixed and placed in an instant at its time.
+pub fn plain_layers(times: [Int]) -> List<Layer> {
+  List.filled_by(times.size, at => Layer {
+    delivery: at,
+    truck: at,
+    mixed_at: times[at],
+    mix: 0,
+    pace: 1000,
+    sets_at: times[at] + 4 * hour,
+    volume: 1000 * liter,
+    bottom: at * 1000,
+    top: (at + 1) * 1000,
+    starts_at: times[at],
+    ends_at: times[at],
+    lowest_vibrated: at,
+  })
 }

@@ -1,0 +1,74 @@
+// Layers of concrete, which are always listed from the bottom up, and what happens between them.
+
+import ./mix { Pace }
+import ./units { Height, Time, Volume }
+
+// A part of one truckload, as it lies in the form.
+pub data Layer {
+  // A position in the job's deliveries.
+  delivery: Size,
+  truck: Int,
+  mixed_at: Time,
+  // A position in the job's mixes.
+  mix: Size,
+  pace: Pace,
+  sets_at: Time,
+  // The volume is exact, and the heights are rounded up.
+  volume: Volume,
+  bottom: Height,
+  top: Height,
+  // It's pumped and vibrated between these times.
+  starts_at: Time,
+  ends_at: Time,
+  // The position of the lowest layer that's vibrated with this one, which may be its own.
+  lowest_vibrated: Size,
+}
+
+// A cold joint, where a layer had set before the next one was started.
+pub data Seam { upper_layer: Size, height: Height, set_at: Time, covered_at: Time }
+
+pub fn surface(layers: [Layer]) -> Height { layers.last()?.top else 0 }
+
+// Returns the position of the lowest layer that's loosened when a new one is started on top of
+// these at `time`. That's the new layer's own position if the vibrator gets into none of them.
+pub fn lowest_reached(layers: [Layer], reach: Int, time: Time) -> Size {
+  // It goes down until it runs out of reach, or meets a layer that has set.
+  claim result <= layers.size
+  claim every layer in layers[result..] {
+    surface(layers) - layer.top < reach and time < layer.sets_at
+  }
+
+  claim if layers.get(result - 1) is some(layer) {
+    surface(layers) - layer.top >= reach or time >= layer.sets_at
+  }
+
+  top = surface(layers)
+  untouched = layers.find_last_where(layer => top - layer.top >= reach or layer.sets_at <= time)
+  if untouched is some(at) { at + 1 } else { 0 }
+}
+
+pub fn find_seams(layers: [Layer]) -> List<Seam> {
+  // A seam is flagged only where the lower layer had already set.
+  claim every seam in result {
+    1 <= seam.upper_layer < layers.size
+      and seam.set_at == layers[seam.upper_layer - 1].sets_at
+      and seam.covered_at == layers[seam.upper_layer].starts_at
+      and seam.height == layers[seam.upper_layer].bottom
+      and seam.set_at <= seam.covered_at
+  }
+
+  // No cold joint goes unreported.
+  claim every at in 1..layers.size {
+    layers[at].starts_at < layers[at - 1].sets_at or any seam in result { seam.upper_layer == at }
+  }
+
+  var seams = List<Seam>()
+  for upper_layer in 1..layers.size {
+    (set_at, covered_at) = (layers[upper_layer - 1].sets_at, layers[upper_layer].starts_at)
+    if set_at <= covered_at {
+      seams.push(Seam { upper_layer, height: layers[upper_layer].bottom, set_at, covered_at })
+    }
+  }
+
+  seams
+}
