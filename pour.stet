@@ -2,3 +2,4 @@
 
 import ./src/job
 import ./src/layer
+import ./src/pressure
