@@ -1,5 +1,4 @@
 // Plans the pour of a tall concrete wall, for a planning program in C.
 
-import ./src/job
-import ./src/layer
 import ./src/pressure
+import ./src/schedule

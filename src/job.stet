@@ -1,7 +1,7 @@
 // What the planning program supplies, and the reasons that it can be refused.
 
 import ./form { Section }
-import ./mix { Mix, pace_at }
+import ./mix { Mix, Pace, pace_at }
 import ./units { Celsius, Height, Length, Newtons, Volume }
 
 // A tie rod, which holds the patch of form face from `bottom` to `top` that's `width` wide. The
@@ -40,10 +40,15 @@ pub data Job {
   crew: Crew,
 }
 
-// Why a job can't be planned. Each case holds a height, or a position in one of the job's lists.
+pub fn Job.pace_of(self, delivery: Delivery) -> Pace {
+  pace_at(@mixes[delivery.mix].warmth, delivery.temperature) else panic("the job wasn't validated")
+}
+
+// Why a job can't be planned. A case holds a height, or a position in one of the job's lists.
 pub type Problem =
   | flat_section(Size)
   | gap_in_form(Height)
+  | form_too_large
   | flat_tie(Size)
   | gap_in_ties(Height)
   | bad_stiffening_curve(Size)
@@ -58,6 +63,7 @@ pub Problem is Shown {
     match self {
       :flat_section(at) => "sections[{at}] has its top at or below its bottom"
       :gap_in_form(height) => "no section holds the concrete just above {height} mm"
+      :form_too_large => "the form's volume doesn't fit in 64 bits"
       :flat_tie(at) => "ties[{at}] has its top at or below its bottom"
       :gap_in_ties(height) => "no tie holds the form just above {height} mm"
       :bad_stiffening_curve(at) => "mixes[{at}] needs ages that rise, and shares that never do"
@@ -83,6 +89,7 @@ fn validate_drawings(sections: [Section], ties: [Tie]) fails Problem {
   top = form.height(sections)
   formed = unbroken_height(sections.map(section => (section.bottom, section.top)))
   if sections.is_empty() or formed < top { fail :gap_in_form(formed) }
+  if form.volume_below(sections, top) > Int.max_value() { fail :form_too_large }
 
   // Pressure on a band that no tie holds would go uncounted.
   tied = unbroken_height(ties.map(tie => (tie.bottom, tie.top)))

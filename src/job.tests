@@ -44,3 +44,8 @@ test "a delivery that the curves or the clock can't account for is refused" {
   expect problem_after(job => { job.deliveries[1].mix = 1 }) == :unknown_mix(1)
   expect problem_after(job => { job.deliveries[1].mixed_at = 1 }) == :arrives_before_mixed(1)
 }
+
+test "a form whose volume can't be counted is refused" {
+  cube = Section { bottom: 0, top: 1_000_000, length: 1_000_000, thickness: 1_000_000 }
+  expect problem_after(job => job.sections.grow_by(10, cube)) == :form_too_large
+}

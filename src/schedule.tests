@@ -1,0 +1,57 @@
+import ./form { Section }
+import ./samples { hour, plain_job, truckload }
+
+const strong = 1_000_000
+
+fn Schedule.volumes(self) -> List<Int> { @layers.map(each => each.volume / liter) }
+
+fn Schedule.starts(self) -> List<Int> { @layers.map(each => each.starts_at) }
+
+fn Schedule.reasons(self) -> List<Departure> { @leftovers.map(each => each.reason) }
+
+expect Schedule(plain_job(strong, [])).layers.is_empty()
+
+test "a truckload is split into even layers, which keep its truck and mixing time" {
+  schedule = Schedule(plain_job(strong, [truckload(7, 2100, 50), truckload(9, 1000, 60)]))
+  expect schedule.volumes() == [700, 700, 700, 1000]
+  expect schedule.layers.map(each => each.top) == [700, 1400, 2100, 3100]
+  expect schedule.layers.map(each => (each.truck, each.mixed_at))
+    == [(7, 50), (7, 50), (7, 50), (9, 60)]
+}
+
+test "a layer waits for its truck and for the pump, in the order that's listed" {
+  trucks = [truckload(1, 2000, -100), truckload(2, 1000, hour), truckload(3, 1000, 0)]
+  expect Schedule(plain_job(strong, trucks)).starts() == [-100, 260, hour, hour + 360]
+}
+
+test "a layer holds more where the wall is thicker" {
+  var job = plain_job(strong, [truckload(1, 2500, 0)])
+  job.sections.push(Section { bottom: 0, top: 500, length: 1000, thickness: 1000 })
+  expect Schedule(job).volumes() == [1500, 1000]
+}
+
+test "what doesn't fit stays in the truck" {
+  trucks = [truckload(1, 0, 0), truckload(2, 4001, 0), truckload(3, 500, 0)]
+  expect Schedule(plain_job(strong, trucks)).leftovers == [
+    Leftover { volume: 0, reason: :emptied },
+    Leftover { volume: liter, reason: :form_full },
+    Leftover { volume: 500 * liter, reason: :form_full },
+  ]
+}
+
+test "concrete that can't be placed in time is sent away, and the next truck is used" {
+  var job = plain_job(strong, [truckload(1, 2000, 0), truckload(2, 500, hour)])
+  job.deliveries[0].arrives_at = 3 * hour - 360
+  expect Schedule(job).volumes() == [1000, 500]
+  expect Schedule(job).reasons() == [:too_old, :emptied]
+
+  job.deliveries[0].arrives_at += 1
+  expect Schedule(job).volumes() == [500]
+}
+
+test "a layer that would take longer to pump than the clock can count is too old" {
+  var job = plain_job(strong, [truckload(1, 1_000_000_000, 0)])
+  job.sections[0] = Section { bottom: 0, top: 4000, length: 1_000_000, thickness: 1_000_000 }
+  job.crew.pump_rate = 1
+  expect Schedule(job).reasons() == [:too_old]
+}
