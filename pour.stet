@@ -1,4 +1,3 @@
 // Plans the pour of a tall concrete wall, for a planning program in C.
 
-import ./src/pressure
 import ./src/schedule

@@ -22,6 +22,12 @@ pub fn tie_loads(ties: [Tie], mixes: [Mix], layers: [Layer], time: Time) -> List
   ties.map(tie => load_on(tie, bands))
 }
 
+// Returns the position of the first tie whose load at `time` is more than its capacity.
+pub fn first_overloaded(ties: [Tie], mixes: [Mix], layers: [Layer], time: Time) -> Size? {
+  bands = bands_at(mixes, layers, time)
+  ties.find_where(tie => load_on(tie, bands) > tie.capacity)
+}
+
 fn bands_at(mixes: [Mix], layers: [Layer], time: Time) -> List<Band> {
   rest_starts = last_vibrations(layers)
   var weight_above = layers.sum(each => mixes[each.mix].unit_weight * (each.top - each.bottom))

@@ -55,3 +55,51 @@ test "a layer that would take longer to pump than the clock can count is too old
   job.crew.pump_rate = 1
   expect Schedule(job).reasons() == [:too_old]
 }
+
+// With two layers in the form, the lowest tie takes 37,500 N times the lower layer's share.
+fn two_layer_job(capacity: Int) -> Job { plain_job(capacity, [truckload(1, 2000, 0)]) }
+
+test "a tie may be loaded to exactly its capacity" {
+  expect Schedule(two_layer_job(37_500)).pauses.is_empty()
+  expect Schedule(two_layer_job(37_499)).pauses.size == 1
+}
+
+test "the pour pauses just until the layer below is stiff enough" {
+  // The share has to fall to 800, which takes a fifth of 4 hours.
+  schedule = Schedule(two_layer_job(30_000))
+  expect schedule.pauses == [Pause { before_layer: 1, from: 360, until: 360 + 2880, tie: 0 }]
+  expect schedule.starts() == [0, 360 + 2880]
+}
+
+test "cold concrete needs a longer pause, and warm concrete a shorter one" {
+  for (temperature, wait) in [(5, 5760), (35, 1440)] {
+    var job = two_layer_job(30_000)
+    job.deliveries[0].temperature = temperature
+    expect Schedule(job).starts() == [0, 360 + wait]
+  }
+}
+
+test "a pause names the tie that it waits for longest" {
+  var job = plain_job(strong, [truckload(1, 3000, 0)])
+  job.ties[0].capacity = 60_000
+  job.ties[1].capacity = 30_000
+  expect Schedule(job).pauses == [Pause { before_layer: 2, from: 720, until: 720 + 2880, tie: 1 }]
+}
+
+test "the pour halts if the pause would outlast the concrete" {
+  schedule = Schedule(plain_job(12_500, [truckload(1, 3000, 0)]))
+  expect schedule.volumes() == [1000, 1000]
+  expect schedule.leftovers == [Leftover { volume: 1000 * liter, reason: :would_overload(0) }]
+}
+
+test "nothing is poured if the first layer is too much" {
+  schedule = Schedule(two_layer_job(12_499))
+  expect schedule.layers.is_empty() and schedule.reasons() == [:would_overload(0)]
+}
+
+test "waiting doesn't help a layer that the vibrator loosens, until it has set" {
+  var job = plain_job(30_000, [truckload(1, 2000, 0), truckload(2, 1000, 3 * hour)])
+  job.crew.vibrator_reach = 100
+  expect Schedule(job).reasons() == [:would_overload(0), :emptied]
+  expect Schedule(job).starts() == [0, 4 * hour]
+}
