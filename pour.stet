@@ -1,3 +1,76 @@
 // Plans the pour of a tall concrete wall, for a planning program in C.
 
-import ./src/schedule
+import ./src/job { Job, Problem }
+import ./src/layer { Layer, Seam, find_seams }
+import ./src/pressure { tie_loads }
+import ./src/schedule { Leftover, Pause, Schedule }
+import ./src/units { Newtons, Time, Volume }
+
+pub type Ending =
+  | full
+  | out_of_concrete
+  // The next layer would have overloaded this tie.
+  | halted(Size)
+
+// A tie's greatest load, and the first layer whose start brings it. That's none if it's never
+// loaded.
+pub data Peak { load: Newtons, layer: Size? }
+
+// A suggested pour. It has its own copy of the job.
+pub type Plan { job: Job, schedule: Schedule, seams: List<Seam>, peaks: List<Peak> }
+
+export fn Plan.new(job: Job) -> Plan fails Problem {
+  job.validate()
+  schedule = Schedule(job)
+  seams = find_seams(schedule.layers)
+  peaks = find_peaks(job, schedule.layers)
+  Plan { job, schedule, seams, peaks }
+}
+
+// Says what's wrong with a job, in English.
+export fn describe(problem: Problem) -> Text { "{problem}" }
+
+// From the bottom up.
+export fn Plan.layers(self) -> [Layer] { @schedule.layers }
+
+export fn Plan.pauses(self) -> [Pause] { @schedule.pauses }
+
+export fn Plan.seams(self) -> [Seam] { @seams }
+
+// There's one for each tie.
+export fn Plan.peaks(self) -> [Peak] { @peaks }
+
+// There's one for each delivery.
+export fn Plan.leftovers(self) -> [Leftover] { @schedule.leftovers }
+
+// The room that's left in the form at the end.
+export fn Plan.unfilled(self) -> Volume { @schedule.form_volume - @schedule.placed }
+
+export fn Plan.ending(self) -> Ending {
+  if @unfilled() == 0 { return :full }
+
+  last_used = @layers().last()?.delivery else 0
+  for leftover in reverse @leftovers()[last_used..] {
+    if leftover.reason is :would_overload(tie) { return :halted(tie) }
+  }
+
+  :out_of_concrete
+}
+
+// Returns each tie's load at any time before, during or after the pour.
+export fn Plan.loads_at(self, time: Time) -> List<Newtons> {
+  started = @layers().partition_point(each => each.starts_at <= time)
+  tie_loads(@job.ties, @job.mixes, @layers()[..started], time)
+}
+
+// Loads only fall between layers, so each peak comes as a layer starts.
+fn find_peaks(job: Job, layers: [Layer]) -> List<Peak> {
+  var peaks = List.filled(job.ties.size, Peak { load: 0, layer: none })
+  for at, newest in layers {
+    for tie, load in tie_loads(job.ties, job.mixes, layers[..at + 1], newest.starts_at) {
+      if load > peaks[tie].load { peaks[tie] = Peak { load, layer: at } }
+    }
+  }
+
+  peaks
+}

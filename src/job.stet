@@ -25,12 +25,19 @@ pub data Delivery {
 
 pub type LitersPerHour = Int where 1 <= it <= 1_000_000_000
 
-// Millimeters below the new layer. At 0, the vibrator stays in that layer.
 pub type Reach = Int where 0 <= it <= 1_000_000
 
 // How the concrete is placed.
-pub data Crew { max_layer_depth: Length, pump_rate: LitersPerHour, vibrator_reach: Reach }
+pub data Crew {
+  max_layer_depth: Length,
+  // In liters per hour.
+  pump_rate: LitersPerHour,
+  // How far the vibrator goes below the new layer. At 0, it stays in that layer.
+  vibrator_reach: Reach,
+}
 
+// Throughout the library, lengths are in millimeters, heights in millimeters above the foot of the
+// wall, volumes in cubic millimeters, loads in newtons, times in seconds, and temperatures in °C.
 pub data Job {
   sections: List<Section>,
   ties: List<Tie>,

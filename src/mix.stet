@@ -2,22 +2,22 @@
 
 import ./units { Celsius, Seconds, UnitWeight }
 
-// Sideways pressure, in thousandths of the pressure of the weight above. A liquid's is 1000.
 pub type Share = Int where 0 <= it <= 1000
-
-// How fast concrete ages, in thousandths. At 2000, an hour on the clock is two hours of age.
 pub type Pace = Int where 1 <= it <= 1_000_000
 
 pub const liquid = 1000
 pub const normal_pace = 1000
 
-// After resting until `age` since it was last vibrated, concrete pushes with `share`.
+// Concrete that has aged by `age` since it was last vibrated pushes sideways with `share`
+// thousandths of the weight above it. A liquid's share is 1000.
 pub data StiffeningPoint { age: Seconds, share: Share }
 
+// `pace` is how fast concrete ages, in thousandths. At 2000, an hour is two hours of age.
 pub data WarmthPoint { temperature: Celsius, pace: Pace }
 
 // Both curves run straight from point to point. All ages are those at a pace of 1000.
 pub data Mix {
+  // In newtons per cubic meter. Ordinary concrete is about 24,000.
   unit_weight: UnitWeight,
   // Ages rise, and shares never do. It starts as a liquid, and stays at its last point for good.
   stiffening: List<StiffeningPoint>,

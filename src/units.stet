@@ -20,7 +20,7 @@ pub type Seconds = Int where 0 <= it <= 100_000_000
 
 pub type Celsius = Int where -100 <= it <= 100
 
-// Newtons per cubic meter. Ordinary concrete is about 24,000.
+// Newtons per cubic meter.
 pub type UnitWeight = Int where 1 <= it <= 100_000
 
 pub type Newtons = Int where it >= 0
