@@ -1,0 +1,35 @@
+#!/bin/sh
+# Builds the library for C, and runs the C tests and the sample planner.
+set -e
+
+stet build --lib c pour.stet -o dist/c
+for program in tests planner; do
+  cc -O2 -Wall -Wextra -iquote dist/c "hosts/c/$program.c" dist/c/libpour.a -pthread -o "dist/$program"
+done
+
+dist/tests
+
+# Expects the planner, at a temperature, to exit with a status and print a text so many times.
+expect() {
+  temperature=$1 wanted_status=$2 wanted_count=$3 text=$4 status=0
+  sheet=$(dist/planner "$temperature" 2>&1) || status=$?
+  count=$(echo "$sheet" | grep -cF "$text" || true)
+  if [ "$status" != "$wanted_status" ] || [ "$count" != "$wanted_count" ]; then
+    printf 'planner %s exited with %s and printed "%s" %s times:\n%s\n' \
+      "$temperature" "$status" "$text" "$count" "$sheet" >&2
+    exit 1
+  fi
+}
+
+expect 20 0 1 'The form is full.'
+expect 20 0 1 'Truck 41 takes back 2.20 m3'
+
+# Cold concrete needs pauses, and warm concrete sets before the last truck comes.
+expect 3 0 6 PAUSE
+expect 3 0 0 SEAM
+expect 32 0 0 PAUSE
+expect 32 0 1 'SEAM at 4926 mm'
+
+expect 0 1 1 'too warm or too cold'
+expect 500 1 1 Celsius
+expect warm 2 1 usage
