@@ -1,0 +1,240 @@
+// Compares the library with a slow model, which works a millimeter and a second at a time and calls
+// none of the library's code.
+
+import random
+import ../pour { Plan }
+import ../src/form { Section }
+import ../src/job { Crew, Delivery, Job, Tie }
+import ../src/mix { Mix, StiffeningPoint, WarmthPoint }
+import ../src/schedule { Departure, Leftover, Pause }
+
+type Lift { mix: Size, pace: Int, sets: Int, volume: Int, top: Int, start: Int, rests_from: Int }
+
+type Site {
+  job: Job,
+  lifts: List<Lift> = [],
+  // The lifts as they were after each was added.
+  history: List<List<Lift>> = [],
+  pauses: List<Pause> = [],
+  seams: List<Int> = [],
+  leftovers: List<Leftover> = [],
+}
+
+// Returns the volume of each millimeter of the form.
+fn slices(job: Job) -> List<Int> {
+  var volumes = List<Int>()
+  for section in job.sections {
+    while volumes.size < section.top { volumes.push(0) }
+    for z in section.bottom..section.top { volumes[z] += section.length * section.thickness }
+  }
+
+  volumes
+}
+
+fn level(room: [Int], volume: Int) -> Int {
+  var z = 0
+  while room[..z].sum() < volume { z += 1 }
+  z
+}
+
+// Reads a curve as an exact fraction.
+fn read_curve(points: [(Int, Int)], x: Int) -> (Int, Int) {
+  for at in 1..points.size {
+    (x0, y0) = points[at - 1]
+    (x1, y1) = points[at]
+    if x0 <= x < x1 { return (y0 * (x1 - x0) + (y1 - y0) * (x - x0), x1 - x0) }
+  }
+
+  (points[points.size - 1].1, 1)
+}
+
+fn loads(job: Job, lifts: [Lift], now: Int) -> List<Int> {
+  var forces = List.filled(job.ties.size, 0), weight = 0
+  for at, lift in reverse lifts {
+    mix = job.mixes[lift.mix]
+    var curve: List<(Int, Int)> = [(0, 1000)]
+    for point in mix.stiffening { curve.push((point.age, point.share)) }
+    (share, over) = read_curve(curve, max(now - lift.rests_from, 0) * lift.pace / 1000)
+
+    for z in reverse (lifts.get(at - 1)?.top else 0)..lift.top {
+      twice_pressure = (2 * weight + mix.unit_weight) * share.ceil_div(over)
+      for which, tie in job.ties {
+        if tie.bottom <= z < tie.top { forces[which] += twice_pressure * tie.width }
+      }
+
+      weight += mix.unit_weight
+    }
+  }
+
+  forces.map(force => force.ceil_div(2_000_000_000_000))
+}
+
+// Tries each second in turn, and returns why the truck leaves if none will do.
+fn Site.add_lift(edit self, truck: Delivery, volume: Int, top: Int) -> Departure? {
+  mix = @job.mixes[truck.mix]
+  var warmth = List<(Int, Int)>()
+  for point in mix.warmth { warmth.push((point.temperature, point.pace)) }
+  (exact_pace, over) = read_curve(warmth, truck.temperature)
+  pace = exact_pace / over
+
+  var sets: Int = truck.mixed_at
+  while (sets - truck.mixed_at) * pace < mix.sets_after * 1000 { sets += 1 }
+
+  pumping = (volume * 3600).ceil_div(@job.crew.pump_rate * 1_000_000)
+  tip = (@lifts.last()?.top else 0) - @job.crew.vibrator_reach
+  ready = max(truck.arrives_at, @lifts.last()?.rests_from else Int.min_value())
+  var start = ready, blocker: Size? = none
+  while (start + pumping - truck.mixed_at) * pace <= mix.workable_for * 1000 {
+    rests_from = start + pumping
+    var lifts = copy @lifts
+    for at in reverse 0..lifts.size {
+      if lifts[at].top <= tip or lifts[at].sets <= start { break }
+      lifts[at].rests_from = rests_from
+    }
+
+    lifts.push(Lift { mix: truck.mix, pace, sets, volume, top, start, rests_from })
+    trial = loads(@job, lifts, start)
+    if List.filled_by(trial.size, tie => trial[tie] > @job.ties[tie].capacity).find(true)
+        is some(tie) {
+      (start, blocker) = (start + 1, tie)
+      continue
+    }
+
+    if blocker is some(tie) {
+      @pauses.push(Pause { before_layer: @lifts.size, from: ready, until: start, tie })
+    }
+
+    if @lifts.last() is some(below) and below.sets <= start { @seams.push(@lifts.size) }
+    @history.push(lifts)
+    @lifts = lifts
+    return none
+  }
+
+  if blocker is some(tie) { :would_overload(tie) } else { :too_old }
+}
+
+fn Site.unload(edit self, truck: Delivery) -> Leftover {
+  room = slices(@job)
+  var left = truck.volume
+  loop {
+    placed = @lifts.sum(lift => lift.volume)
+    if left == 0 { return Leftover { volume: 0, reason: :emptied } }
+    if placed == room.sum() { return Leftover { volume: left, reason: :form_full } }
+
+    goal = min(placed + left, room.sum())
+    rise = level(room, goal) - level(room, placed)
+    var parts = 1
+    while parts * @job.crew.max_layer_depth < rise { parts += 1 }
+
+    top = level(room, placed) + rise.ceil_div(parts)
+    volume = min(goal, room[..top].sum()) - placed
+    if @add_lift(truck, volume, top) is some(reason) { return Leftover { volume: left, reason } }
+    left -= volume
+  }
+}
+
+fn poured(job: Job) -> Site {
+  var site = Site { job }
+  for truck in job.deliveries {
+    leftover = site.unload(truck)
+    site.leftovers.push(leftover)
+  }
+
+  site
+}
+
+fn random_mix(edit dice: random.Rng) -> Mix {
+  var stiffening = List<StiffeningPoint>(), age = dice.below(10), share = 1000
+  for _ in 0..dice.below(5) {
+    share -= dice.below(share + 1)
+    stiffening.push(StiffeningPoint { age, share })
+    age += 1 + dice.below(30)
+  }
+
+  workable_for = 20 + dice.below(60)
+  Mix {
+    unit_weight: 15_000 + dice.below(15_000),
+    stiffening,
+    warmth: [0, 17, 40].map(temperature => WarmthPoint {
+      temperature,
+      pace: 400 + dice.below(1600),
+    }),
+    workable_for,
+    sets_after: workable_for + 1 + dice.below(20),
+  }
+}
+
+// A wall a few centimeters tall, whose concrete sets in a minute or two.
+fn random_job(seed: u64) -> Job {
+  var dice = random.new(seed)
+  (step, top) = (1 + dice.below(20), 21 + dice.below(40))
+  bands = [(step, top), (0, step), (dice.below(10), 10 + dice.below(12))]
+
+  var sections = List<Section>(), ties = List<Tie>(), deliveries = List<Delivery>()
+  for (low, high) in bands {
+    sections.push(Section { bottom: low, top: high, length: 1 + dice.below(30), thickness: 7 })
+    capacity = (high - low) * (100 + dice.below(900))
+    ties.push(Tie { bottom: low, top: high, width: 900_000 + dice.below(100_000), capacity })
+  }
+
+  for at in 0..dice.below(9) {
+    mixed_at = at * 20 - dice.below(70)
+    deliveries.push(Delivery {
+      truck: dice.below(4),
+      mix: dice.below(2),
+      volume: dice.below(if dice.below(5) == 0 { 3 } else { 4000 }),
+      temperature: dice.below(41),
+      mixed_at,
+      arrives_at: mixed_at + dice.below(15),
+    })
+  }
+
+  crew = Crew {
+    max_layer_depth: 1 + dice.below(15),
+    pump_rate: 1 + dice.below(3),
+    vibrator_reach: dice.below(3) * dice.below(12),
+  }
+
+  Job { sections, ties, mixes: [random_mix(edit dice), random_mix(edit dice)], deliveries, crew }
+}
+
+test "a plan has the model's layers, pauses, seams and leftovers" (seed: u64) {
+  job = random_job(seed)
+  (plan, site) = (Plan(job), poured(job))
+  expect plan.layers().size == site.lifts.size
+  for at, layer in plan.layers() {
+    lift = site.lifts[at]
+    expect layer.volume == lift.volume and layer.top == lift.top
+    expect layer.starts_at == lift.start and layer.sets_at == lift.sets
+    expect layer.top - layer.bottom <= job.crew.max_layer_depth
+  }
+
+  expect plan.pauses() == site.pauses
+  expect plan.seams().map(seam => Int(seam.upper_layer)) == site.seams
+  expect plan.leftovers() == site.leftovers
+}
+
+test "at every second, loads match the model's and are within the peaks and capacities" (
+  seed: u64,
+) {
+  job = random_job(seed)
+  (plan, site) = (Plan(job), poured(job))
+  var highest = List.filled(job.ties.size, 0)
+  for now in -70..400 {
+    lifts = site.history.last_where(each => each[each.size - 1].start <= now) else []
+    expected = loads(job, lifts, now)
+    expect plan.loads_at(now) == expected
+    for tie, load in expected { highest[tie] = max(highest[tie], load) }
+  }
+
+  for tie, peak in plan.peaks() { expect peak.load == highest[tie] <= job.ties[tie].capacity }
+}
+
+test "the random jobs often reach each outcome" {
+  plans = List.filled_by(200, seed => Plan(random_job(u64(seed))))
+  expect plans.count(plan => plan.pauses().size > 0) >= 10
+  expect plans.count(plan => plan.seams().size > 0) >= 10
+  expect plans.count(plan => plan.ending() is :full) >= 10
+  expect plans.count(plan => plan.ending() is :halted(_)) >= 10
+  expect plans.count(plan => plan.leftovers().any(left => left.reason is :too_old)) >= 10
+}
