@@ -17,14 +17,14 @@ pub type Ending =
 pub data Peak { load: Newtons, layer: Size? }
 
 // A suggested pour. It has its own copy of the job.
-pub type Plan { job: Job, schedule: Schedule, seams: List<Seam>, peaks: List<Peak> }
+pub type Plan { schedule: Schedule, seams: List<Seam>, peaks: List<Peak> }
 
 export fn Plan.new(job: Job) -> Plan fails Problem {
   job.validate()
   schedule = Schedule(job)
   seams = find_seams(schedule.layers)
   peaks = find_peaks(job, schedule.layers)
-  Plan { job, schedule, seams, peaks }
+  Plan { schedule, seams, peaks }
 }
 
 // Says what's wrong with a job, in English.
@@ -60,7 +60,7 @@ export fn Plan.ending(self) -> Ending {
 // Returns each tie's load at any time before, during or after the pour.
 export fn Plan.loads_at(self, time: Time) -> List<Newtons> {
   started = @layers().partition_point(each => each.starts_at <= time)
-  tie_loads(@job.ties, @job.mixes, @layers()[..started], time)
+  tie_loads(@schedule.job.ties, @schedule.job.mixes, @layers()[..started], time)
 }
 
 // Loads only fall between layers, so each peak comes as a layer starts.
