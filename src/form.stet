@@ -10,6 +10,10 @@ pub spec fn room_below(sections: [Section], level: Int) -> Int {
   sections.sum(each => each.length * each.thickness * max(0, min(level, each.top) - each.bottom))
 }
 
+pub proof fn room_grows(sections: [Section], low: Int, high: Int) {
+  claim if low <= high { room_below(sections, low) <= room_below(sections, high) }
+}
+
 pub fn height(sections: [Section]) -> Height {
   claim every section in sections { section.top <= result }
   claim result == 0 or any section in sections { section.top == result }

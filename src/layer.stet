@@ -27,6 +27,13 @@ pub data Layer {
 // A cold joint, where a layer had set before the next one was started.
 pub data Seam { upper_layer: Size, height: Height, set_at: Time, covered_at: Time }
 
+// No layer overlaps one that came before it.
+pub spec fn is_stacked(layers: [Layer]) -> Bool {
+  every at, upper in layers {
+    upper.bottom <= upper.top and every below in 0..at { layers[below].top <= upper.bottom }
+  }
+}
+
 pub fn surface(layers: [Layer]) -> Height { layers.last()?.top else 0 }
 
 // Returns the position of the lowest layer that's loosened when a new one is started on top of

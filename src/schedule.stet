@@ -1,9 +1,10 @@
 // Decides which layers each truckload becomes, and when each is placed.
 
-import ./form
+import ./form { room_below, room_grows }
 import ./job { Job, LitersPerHour }
-import ./layer { Layer, lowest_reached, surface }
+import ./layer { Layer, is_stacked, lowest_reached, surface }
 import ./pressure { first_overloaded }
+import ./rules
 import ./units { Time, Volume, liter }
 
 // Why a truck left.
@@ -33,12 +34,33 @@ pub type Schedule {
   pub readonly placed: Volume = 0,
   pub readonly form_volume: Volume,
 }
+  // Every layer keeps its truck and its mixing time, and sets when they say that it does.
+  claim every each in @layers { rules.keeps_its_truck(@job, each) }
+  claim every each in @layers { rules.sets_by_its_curves(@job, each) }
+
+  // No concrete is lost or invented, and the form never overflows.
+  claim @leftovers.size <= @job.deliveries.size and every at, leftover in @leftovers {
+    rules.placed_from(at, @layers) + leftover.volume == @job.deliveries[at].volume
+  }
+
+  claim rules.total_volume(@layers) == @placed <= @form_volume
+  claim @form_volume == room_below(@job.sections, form.height(@job.sections))
+  claim is_stacked(@layers) and rules.heights_match_volumes(@job, @layers)
+
+  // No layer is placed too early or too late.
+  claim every each in @layers { rules.is_placed_in_time(@job, each) }
+  claim rules.take_turns(@layers)
 
 // The job has to have been validated.
 pub fn Schedule.new(job: Job) -> Schedule {
+  claim result.job == job and result.leftovers.size == job.deliveries.size
+
   form_volume = Int(form.volume_below(job.sections, form.height(job.sections)))
   var schedule = Schedule { job, form_volume }
   for delivery in 0..job.deliveries.size {
+    invariant schedule.job == job and schedule.leftovers.size == delivery
+    invariant every each in schedule.layers { each.delivery < delivery }
+
     leftover = schedule.unload(delivery)
     schedule.leftovers.push(leftover)
   }
@@ -48,8 +70,18 @@ pub fn Schedule.new(job: Job) -> Schedule {
 
 // Places as much of a delivery as can be placed.
 fn Schedule.unload(edit self, delivery: Size) -> Leftover {
+  proved require delivery == @leftovers.size and every each in @layers { each.delivery < delivery }
+
+  claim @job == old @job and @leftovers == old @leftovers
+  claim every each in @layers { each.delivery <= delivery }
+  claim rules.placed_from(delivery, @layers) + result.volume == @job.deliveries[delivery].volume
+
   var left = @job.deliveries[delivery].volume
   while left > 0 {
+    invariant @job == old @job and @leftovers == old @leftovers
+    invariant every each in @layers { each.delivery <= delivery }
+    invariant rules.placed_from(delivery, @layers) + left == @job.deliveries[delivery].volume
+
     if @placed == @form_volume { return Leftover { volume: left, reason: :form_full } }
 
     portion = Portion { delivery, volume: @next_volume(left) }
@@ -63,16 +95,35 @@ fn Schedule.unload(edit self, delivery: Size) -> Leftover {
 // Returns how much of what's left in a truck goes into its next layer. A load is split evenly, so
 // that it doesn't end in a sliver.
 fn Schedule.next_volume(self, left: Volume) -> Volume {
+  claim result <= left and @placed + result <= @form_volume
+
   fitting = min(left, @form_volume - @placed)
   rise = form.level_of(@job.sections, @placed + fitting) - surface(@layers)
   if rise <= @job.crew.max_layer_depth { return fitting }
 
   depth = rise.ceil_div(rise.ceil_div(@job.crew.max_layer_depth))
+  proof room_grows(@job.sections, surface(@layers) + depth, surface(@layers) + rise - 1)
   Int(form.volume_below(@job.sections, surface(@layers) + depth)) - @placed
+}
+
+spec fn Schedule.has_room_for(self, portion: Portion) -> Bool {
+  @placed + portion.volume <= @form_volume
 }
 
 // Adds a layer as early as the ties allow, or else returns why the truck has to leave.
 fn Schedule.place(edit self, portion: Portion) -> Departure? {
+  proved require portion.delivery == @leftovers.size and @has_room_for(portion)
+
+  claim @job == old @job and @leftovers == old @leftovers
+  claim if result is none {
+    @layers.last() is some(added)
+      and @layers == old @layers + [added]
+      and added.delivery == portion.delivery
+      and added.volume == portion.volume
+  } else {
+    @layers == old @layers
+  }
+
   source = @job.deliveries[portion.delivery]
   ready = max(source.arrives_at, @layers.last()?.ends_at else source.arrives_at)
   workable_until = source.mixed_at + @job.mixes[source.mix].seconds_workable(@job.pace_of(source))
@@ -96,6 +147,10 @@ fn Schedule.place(edit self, portion: Portion) -> Departure? {
 
 // Cuts a pause that's long enough down to the second. Loads only fall with waiting, so it bisects.
 fn Schedule.shortened(self, portion: Portion, longest: Pause) -> Pause {
+  proved require @has_room_for(portion)
+
+  claim if longest.from <= longest.until { longest.from <= result.until <= longest.until }
+
   var pause = longest, too_soon = longest.from
   while pause.until - too_soon > 1 {
     middle = too_soon + (pause.until - too_soon) / 2
@@ -111,10 +166,16 @@ fn Schedule.shortened(self, portion: Portion, longest: Pause) -> Pause {
 
 // Returns a tie that would be overloaded if the next layer were started at `time`.
 fn Schedule.overloaded_by(self, portion: Portion, time: Time) -> Size? {
+  proved require @has_room_for(portion)
+
   first_overloaded(@job.ties, @job.mixes, @layers + [@next_layer(portion, time)], time)
 }
 
 fn Schedule.next_layer(self, portion: Portion, starts_at: Time) -> Layer {
+  proved require @has_room_for(portion)
+
+  claim result.bottom <= result.top by { room_grows(@job.sections, result.top, result.bottom - 1) }
+
   source = @job.deliveries[portion.delivery]
   pace = @job.pace_of(source)
 

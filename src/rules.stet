@@ -1,0 +1,54 @@
+// The terms in which the rules of NOTES.md are claimed.
+
+import ./form { room_below }
+import ./job { Job }
+import ./layer { Layer }
+import ./mix { pace_at }
+
+pub spec fn keeps_its_truck(job: Job, own: Layer) -> Bool {
+  source = job.deliveries.get(own.delivery) else return false
+  own.truck == source.truck and own.mixed_at == source.mixed_at and own.mix == source.mix
+}
+
+// Its pace is that of its truck's temperature, and it sets on reaching its mix's setting age.
+pub spec fn sets_by_its_curves(job: Job, own: Layer) -> Bool {
+  source = job.deliveries.get(own.delivery) else return false
+  its_mix = job.mixes.get(source.mix) else return false
+  lifetime = own.sets_at - source.mixed_at
+  pace_at(its_mix.warmth, source.temperature) == own.pace
+    and (lifetime - 1) * own.pace < its_mix.sets_after * 1000 <= lifetime * own.pace
+}
+
+// It starts after its truck arrives, and ends while it's workable.
+pub spec fn is_placed_in_time(job: Job, own: Layer) -> Bool {
+  source = job.deliveries.get(own.delivery) else return false
+  its_mix = job.mixes.get(source.mix) else return false
+  source.arrives_at <= own.starts_at <= own.ends_at
+    and (own.ends_at - source.mixed_at) * own.pace <= its_mix.workable_for * 1000
+}
+
+pub spec fn take_turns(layers: [Layer]) -> Bool {
+  every at, upper in layers {
+    every below in 0..at { layers[below].ends_at <= upper.starts_at }
+  }
+}
+
+pub spec fn total_volume(layers: [Layer]) -> Int { layers.sum(each => each.volume) }
+
+pub spec fn placed_from(delivery: Int, layers: [Layer]) -> Int {
+  layers.sum(each => if each.delivery == delivery { each.volume } else { 0 })
+}
+
+// `level` is the first whole millimeter with room for `volume` below it.
+pub spec fn fills_to(job: Job, volume: Int, level: Int) -> Bool {
+  volume <= room_below(job.sections, level)
+    and (level == 0 or room_below(job.sections, level - 1) < volume)
+}
+
+// Each layer rests on the last, and its top is where all the concrete so far comes up to.
+pub spec fn heights_match_volumes(job: Job, layers: [Layer]) -> Bool {
+  every at, own in layers {
+    own.bottom == (layers.get(at - 1)?.top else 0)
+      and fills_to(job, total_volume(layers[..at + 1]), own.top)
+  }
+}
