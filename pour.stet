@@ -1,7 +1,7 @@
 // Plans the pour of a tall concrete wall, for a planning program in C.
 
 import ./src/job { Job, Problem }
-import ./src/layer { Layer, Seam, find_seams }
+import ./src/layer { Layer, Seam, find_seams, is_stacked }
 import ./src/pressure { tie_loads }
 import ./src/schedule { Leftover, Pause, Schedule }
 import ./src/units { Newtons, Time, Volume }
@@ -65,6 +65,8 @@ export fn Plan.loads_at(self, time: Time) -> List<Newtons> {
 
 // Loads only fall between layers, so each peak comes as a layer starts.
 fn find_peaks(job: Job, layers: [Layer]) -> List<Peak> {
+  proved require is_stacked(layers)
+
   var peaks = List.filled(job.ties.size, Peak { load: 0, layer: none })
   for at, newest in layers {
     for tie, load in tie_loads(job.ties, job.mixes, layers[..at + 1], newest.starts_at) {

@@ -31,12 +31,30 @@ pub data Mix {
 
 const just_vibrated = StiffeningPoint { age: 0, share: liquid }
 
+// The stiffening curve's value at an age, rounded up.
+pub spec fn curve_share(curve: [StiffeningPoint], age: Int) -> Int {
+  claim 0 <= result <= liquid
+
+  next = curve.find_where(point => age < point.age) else curve.size
+  before = curve.get(next - 1) else just_vibrated
+  after = curve.get(next) else return before.share
+  if age <= before.age { return before.share }
+
+  fall = (before.share - after.share) * (age - before.age)
+  before.share - fall.floor_div(after.age - before.age)
+}
+
 // Returns the share at an age, rounded up so that a load is never underestimated.
 pub fn share_at(curve: [StiffeningPoint], age: Int) -> Share {
   require age >= 0
 
+  claim result == curve_share(curve, age)
+
   var before = just_vibrated
-  for point in curve {
+  for at, point in curve {
+    invariant before == (curve.get(at - 1) else just_vibrated) and before.age <= age
+    invariant every passed in curve[..at] { passed.age <= age }
+
     if age < point.age {
       weighted = before.share * (point.age - age) + point.share * (age - before.age)
       return weighted.ceil_div(point.age - before.age)

@@ -3,9 +3,12 @@
 // At any height, concrete pushes sideways with a share of the weight above it. That share comes
 // from the mix's curve, and falls for as long as the layer is left to rest.
 
+part proofs/pressure
+
 import ./job { Tie }
-import ./layer { Layer }
+import ./layer { Layer, is_stacked }
 import ./mix { Mix, Share, liquid, normal_pace, share_at }
+import ./physics
 import ./units { Height, Newtons, Time, UnitWeight }
 
 // A layer as it presses at one moment. `weight_above` is on its top, in millipascals.
@@ -18,21 +21,51 @@ const parts_per_newton = liquid * 2 * 1000 * 1_000_000
 // Returns each tie's load at `time`, rounded up. Every layer counts in full, even if it's still
 // being pumped.
 pub fn tie_loads(ties: [Tie], mixes: [Mix], layers: [Layer], time: Time) -> List<Newtons> {
+  proved require is_stacked(layers)
+
+  claim result.size == ties.size
+  claim every at, tie in ties { result[at] == physics.load(tie, mixes, layers, time) }
+
   bands = bands_at(mixes, layers, time)
+  prove every tie in ties {
+    total_on(tie, bands) == physics.load(tie, mixes, layers, time)
+  } by {
+    same_load(tie, bands, mixes, layers, time)
+  }
+
   ties.map(tie => load_on(tie, bands))
 }
 
 // Returns the position of the first tie whose load at `time` is more than its capacity.
 pub fn first_overloaded(ties: [Tie], mixes: [Mix], layers: [Layer], time: Time) -> Size? {
+  proved require is_stacked(layers)
+
+  claim if result is some(at) {
+    at < ties.size and physics.load(ties[at], mixes, layers, time) > ties[at].capacity
+  } else {
+    every tie in ties { physics.load(tie, mixes, layers, time) <= tie.capacity }
+  }
+
   bands = bands_at(mixes, layers, time)
+  prove every tie in ties {
+    total_on(tie, bands) == physics.load(tie, mixes, layers, time)
+  } by {
+    same_load(tie, bands, mixes, layers, time)
+  }
+
   ties.find_where(tie => load_on(tie, bands) > tie.capacity)
 }
 
 fn bands_at(mixes: [Mix], layers: [Layer], time: Time) -> List<Band> {
+  claim result.size == layers.size and stand_for(result, mixes, layers, time)
+
   rest_starts = last_vibrations(layers)
   var weight_above = layers.sum(each => mixes[each.mix].unit_weight * (each.top - each.bottom))
   var bands = List<Band>()
   for at, each in layers {
+    invariant weight_above == layers[at..].sum(upper => physics.weight(mixes, upper))
+    invariant bands.size == at and stand_for(bands, mixes, layers, time)
+
     unit_weight = mixes[each.mix].unit_weight
     weight_above -= unit_weight * (each.top - each.bottom)
     age = max(0, time - rest_starts[at]) * each.pace / normal_pace
@@ -45,9 +78,15 @@ fn bands_at(mixes: [Mix], layers: [Layer], time: Time) -> List<Band> {
 
 // Returns the time at which the vibrator last leaves each layer.
 fn last_vibrations(layers: [Layer]) -> List<Time> {
+  claim result.size == layers.size
+  claim every at, time in result { time == physics.last_vibrated(layers, at) }
+
   var times = List<Time>()
   for at, each in layers {
-    for below in each.lowest_vibrated..at { times[below] = each.ends_at }
+    invariant times.size == at
+    invariant every i, time in times { time == physics.last_vibrated(layers[..at], i) }
+
+    for edit time in times[each.lowest_vibrated..] { time = each.ends_at }
     times.push(each.ends_at)
   }
 
@@ -55,19 +94,33 @@ fn last_vibrations(layers: [Layer]) -> List<Time> {
 }
 
 fn load_on(tie: Tie, bands: [Band]) -> Newtons {
+  proved require are_stacked(bands)
+
+  claim result == total_on(tie, bands)
+
   first = bands.partition_point(band => band.top <= tie.bottom)
-  var push: i128 = 0
-  for band in bands[first..] {
-    if band.bottom >= tie.top { break }
-    push += band.push_between(max(band.bottom, tie.bottom), min(band.top, tie.top))
+  var push: i128 = 0, at = first
+  prove bands[..first].sum(band => band.exact_push(tie)) == 0
+  while at < bands.size and bands[at].bottom < tie.top {
+    invariant first <= at <= bands.size and push == bands[..at].sum(band => band.exact_push(tie))
+
+    push += bands[at].push_on(tie)
+    at += 1
   }
 
-  Int((push * tie.width + parts_per_newton - 1) / parts_per_newton)
+  prove bands[at..].sum(band => band.exact_push(tie)) == 0
+  prove push == bands.sum(band => band.exact_push(tie))
+  Int((push * tie.width + parts_per_newton - 1).floor_div(parts_per_newton))
 }
 
-// Returns the force on each millimeter of width. The pressure is linear within a band, so its mean
-// is that of its two ends.
-fn Band.push_between(self, low: Height, high: Height) -> i128 {
+// Returns the force on each millimeter of the tie's width. The pressure is linear within a band, so
+// its mean is that of its two ends.
+fn Band.push_on(self, tie: Tie) -> i128 {
+  claim result == @exact_push(tie)
+
+  (low, high) = (max(@bottom, tie.bottom), min(@top, tie.top))
+  if high <= low { return 0 }
+
   at_both_ends = 2 * @weight_above + @unit_weight * (2 * @top - low - high)
   i128(at_both_ends) * (@share * (high - low))
 }

@@ -1,0 +1,42 @@
+// Shows that adding up bands gives the load that physics.stet defines.
+
+part of pressure
+
+spec fn stand_for(bands: [Band], mixes: [Mix], layers: [Layer], time: Int) -> Bool {
+  bands.size <= layers.size and every at, band in bands {
+    band.bottom == layers[at].bottom
+      and band.top == layers[at].top
+      and band.unit_weight == physics.unit_weight(mixes, layers[at])
+      and band.weight_above == layers[at + 1..].sum(upper => physics.weight(mixes, upper))
+      and band.share == physics.share_of(mixes, layers, at, time)
+  }
+}
+
+spec fn are_stacked(bands: [Band]) -> Bool {
+  every at, upper in bands {
+    upper.bottom <= upper.top and every below in 0..at { bands[below].top <= upper.bottom }
+  }
+}
+
+spec fn Band.exact_push(self, tie: Tie) -> Int {
+  (low, high) = (max(@bottom, tie.bottom), min(@top, tie.top))
+  if high <= low { return 0 }
+  (2 * @weight_above + @unit_weight * (2 * @top - low - high)) * (high - low) * @share
+}
+
+spec fn total_on(tie: Tie, bands: [Band]) -> Int {
+  (bands.sum(band => band.exact_push(tie)) * tie.width).ceil_div(parts_per_newton)
+}
+
+proof fn same_load(tie: Tie, bands: [Band], mixes: [Mix], layers: [Layer], time: Int) {
+  require bands.size == layers.size, stand_for(bands, mixes, layers, time)
+
+  claim total_on(tie, bands) == physics.load(tie, mixes, layers, time)
+
+  prove every at, band in bands {
+    band.exact_push(tie) == physics.push(tie, mixes, layers, at, time)
+  }
+
+  prove bands.sum(band => band.exact_push(tie))
+    == range_list(0, layers.size).sum(at => physics.push(tie, mixes, layers, at, time))
+}
