@@ -2,6 +2,8 @@
 
 import ./src/job { Job, Problem }
 import ./src/layer { Layer, Seam, find_seams, is_stacked }
+import ./src/mix { never_softens }
+import ./src/physics { load_fades }
 import ./src/pressure { tie_loads }
 import ./src/schedule { Leftover, Pause, Schedule }
 import ./src/units { Newtons, Time, Volume }
@@ -18,8 +20,18 @@ pub data Peak { load: Newtons, layer: Size? }
 
 // A suggested pour. It has its own copy of the job.
 pub type Plan { schedule: Schedule, seams: List<Seam>, peaks: List<Peak> }
+  claim every each in @schedule.job.mixes { never_softens(each.stiffening) }
 
 export fn Plan.new(job: Job) -> Plan fails Problem {
+  // The claims on Schedule and find_seams are about the caller's job, and all of its deliveries.
+  claim if succeeds {
+    result.schedule.job == job
+      and result.layers() == result.schedule.layers
+      and result.leftovers() == result.schedule.leftovers
+      and result.leftovers().size == job.deliveries.size
+      and result.seams() == find_seams(result.layers())
+  }
+
   job.validate()
   schedule = Schedule(job)
   seams = find_seams(schedule.layers)
@@ -59,7 +71,23 @@ export fn Plan.ending(self) -> Ending {
 
 // Returns each tie's load at any time before, during or after the pour.
 export fn Plan.loads_at(self, time: Time) -> List<Newtons> {
+  spec job = @schedule.job
+  spec in_form = @layers()[..@layers().count(each => each.starts_at <= time)]
+
+  claim result.size == job.ties.size
+  claim every at, tie in job.ties { result[at] == physics.load(tie, job.mixes, in_form, time) }
+
+  // No tie is ever overloaded.
+  claim every at, tie in job.ties { result[at] <= tie.capacity }
+
   started = @layers().partition_point(each => each.starts_at <= time)
+  prove @layers()[..started] == in_form
+  prove every tie in job.ties { physics.load(tie, job.mixes, in_form, time) <= tie.capacity } by {
+    if started > 0 {
+      load_fades(tie, job.mixes, in_form, in_form[started - 1].starts_at, time)
+    }
+  }
+
   tie_loads(@schedule.job.ties, @schedule.job.mixes, @layers()[..started], time)
 }
 

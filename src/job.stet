@@ -1,7 +1,7 @@
 // What the planning program supplies, and the reasons that it can be refused.
 
 import ./form { Section }
-import ./mix { Mix, Pace, pace_at }
+import ./mix { Mix, Pace, never_softens, pace_at }
 import ./units { Celsius, Height, Length, Newtons, Volume }
 
 // A tie rod, which holds the patch of form face from `bottom` to `top` that's `width` wide. The
@@ -84,6 +84,10 @@ pub Problem is Shown {
 }
 
 pub fn Job.validate(self) fails Problem {
+  claim if succeeds {
+    every each in @mixes { never_softens(each.stiffening) }
+  }
+
   validate_drawings(@sections, @ties)
   for at, each in @mixes { validate_mix(each, at) }
   for at, delivery in @deliveries { validate_delivery(delivery, at, @mixes) }
@@ -115,6 +119,8 @@ fn unbroken_height(bands: [(Height, Height)]) -> Height {
 }
 
 fn validate_mix(given: Mix, at: Size) fails Problem {
+  claim if succeeds { never_softens(given.stiffening) }
+
   for next in 1..given.stiffening.size {
     (younger, older) = (given.stiffening[next - 1], given.stiffening[next])
     if older.age <= younger.age or older.share > younger.share { fail :bad_stiffening_curve(at) }

@@ -31,6 +31,12 @@ pub data Mix {
 
 const just_vibrated = StiffeningPoint { age: 0, share: liquid }
 
+pub spec fn never_softens(curve: [StiffeningPoint]) -> Bool {
+  every at, older in curve {
+    every before in 0..at { older.share <= curve[before].share }
+  }
+}
+
 // The stiffening curve's value at an age, rounded up.
 pub spec fn curve_share(curve: [StiffeningPoint], age: Int) -> Int {
   claim 0 <= result <= liquid

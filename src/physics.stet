@@ -1,8 +1,10 @@
 // Defines a tie's load, for claims to refer to. pressure.stet is proved to compute the same.
 
+part proofs/fading
+
 import ./job { Tie }
-import ./layer { Layer }
-import ./mix { Mix, curve_share }
+import ./layer { Layer, is_stacked }
+import ./mix { Mix, StiffeningPoint, curve_share, never_softens }
 
 // In newtons, rounded up.
 pub spec fn load(tie: Tie, mixes: [Mix], layers: [Layer], time: Int) -> Int {

@@ -4,6 +4,11 @@ import ./form { room_below }
 import ./job { Job }
 import ./layer { Layer }
 import ./mix { pace_at }
+import ./physics
+
+pub spec fn ties_hold(job: Job, layers: [Layer], time: Int) -> Bool {
+  every tie in job.ties { physics.load(tie, job.mixes, layers, time) <= tie.capacity }
+}
 
 pub spec fn keeps_its_truck(job: Job, own: Layer) -> Bool {
   source = job.deliveries.get(own.delivery) else return false

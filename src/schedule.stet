@@ -34,6 +34,14 @@ pub type Schedule {
   pub readonly placed: Volume = 0,
   pub readonly form_volume: Volume,
 }
+  // No layer overloads a tie as it goes in.
+  claim every at, each in @layers { rules.ties_hold(@job, @layers[..at + 1], each.starts_at) }
+
+  // Those loads allow for every layer that the vibrator reaches.
+  claim every at, each in @layers {
+    each.lowest_vibrated == lowest_reached(@layers[..at], @job.crew.vibrator_reach, each.starts_at)
+  }
+
   // Every layer keeps its truck and its mixing time, and sets when they say that it does.
   claim every each in @layers { rules.keeps_its_truck(@job, each) }
   claim every each in @layers { rules.sets_by_its_curves(@job, each) }
@@ -110,6 +118,12 @@ spec fn Schedule.has_room_for(self, portion: Portion) -> Bool {
   @placed + portion.volume <= @form_volume
 }
 
+spec fn Schedule.is_safe(self, portion: Portion, time: Time) -> Bool {
+  @has_room_for(portion)
+    and @next_layer(portion, time) returns _
+    and rules.ties_hold(@job, @layers + [@next_layer(portion, time)], time)
+}
+
 // Adds a layer as early as the ties allow, or else returns why the truck has to leave.
 fn Schedule.place(edit self, portion: Portion) -> Departure? {
   proved require portion.delivery == @leftovers.size and @has_room_for(portion)
@@ -150,6 +164,7 @@ fn Schedule.shortened(self, portion: Portion, longest: Pause) -> Pause {
   proved require @has_room_for(portion)
 
   claim if longest.from <= longest.until { longest.from <= result.until <= longest.until }
+  claim if @is_safe(portion, longest.until) { @is_safe(portion, result.until) }
 
   var pause = longest, too_soon = longest.from
   while pause.until - too_soon > 1 {
@@ -167,6 +182,8 @@ fn Schedule.shortened(self, portion: Portion, longest: Pause) -> Pause {
 // Returns a tie that would be overloaded if the next layer were started at `time`.
 fn Schedule.overloaded_by(self, portion: Portion, time: Time) -> Size? {
   proved require @has_room_for(portion)
+
+  claim (result is none) == @is_safe(portion, time)
 
   first_overloaded(@job.ties, @job.mixes, @layers + [@next_layer(portion, time)], time)
 }

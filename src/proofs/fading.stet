@@ -1,0 +1,38 @@
+// Shows that a load never rises while no layer is added, so it's enough to check it as each starts.
+
+part of physics
+
+pub proof fn load_fades(tie: Tie, mixes: [Mix], layers: [Layer], early: Int, late: Int) {
+  require early <= late, is_stacked(layers), every each in mixes { never_softens(each.stiffening) }
+
+  claim load(tie, mixes, layers, late) <= load(tie, mixes, layers, early)
+
+  prove every at in 0..layers.size {
+    push(tie, mixes, layers, at, late) <= push(tie, mixes, layers, at, early)
+  } by {
+    share_fades(mixes, layers, at, early, late)
+    prove every each in layers { weight(mixes, each) >= 0 }
+    prove liquid_push(tie, mixes, layers, at) >= 0
+  }
+
+  prove range_list(0, layers.size).sum(at => push(tie, mixes, layers, at, late))
+    <= range_list(0, layers.size).sum(at => push(tie, mixes, layers, at, early))
+}
+
+proof fn share_fades(mixes: [Mix], layers: [Layer], at: Int, early: Int, late: Int) {
+  require early <= late, every each in mixes { never_softens(each.stiffening) }
+
+  claim share_of(mixes, layers, at, late) <= share_of(mixes, layers, at, early)
+
+  if layers.get(at) is some(own) and mixes.get(own.mix) is some(its_mix) {
+    younger = max(0, early - last_vibrated(layers, at)) * own.pace / 1000
+    older = max(0, late - last_vibrated(layers, at)) * own.pace / 1000
+    curve_falls(its_mix.stiffening, younger, older)
+  }
+}
+
+proof fn curve_falls(curve: [StiffeningPoint], younger: Int, older: Int) {
+  require never_softens(curve), 0 <= younger <= older
+
+  claim curve_share(curve, older) <= curve_share(curve, younger)
+}
