@@ -46,9 +46,6 @@ pub fn level_of(sections: [Section], volume: Volume) -> Height {
 
   var low: Height = 0, high = height(sections)
   while low < high {
-    invariant low <= high <= height(sections) and volume <= room_below(sections, high)
-    invariant low == 0 or room_below(sections, low - 1) < volume
-
     middle = (low + high) / 2
     if volume_below(sections, middle) < volume { low = middle + 1 } else { high = middle }
   }

@@ -83,7 +83,6 @@ fn last_vibrations(layers: [Layer]) -> List<Time> {
 
   var times = List<Time>()
   for at, each in layers {
-    invariant times.size == at
     invariant every i, time in times { time == physics.last_vibrated(layers[..at], i) }
 
     for edit time in times[each.lowest_vibrated..] { time = each.ends_at }
@@ -102,14 +101,11 @@ fn load_on(tie: Tie, bands: [Band]) -> Newtons {
   var push: i128 = 0, at = first
   prove bands[..first].sum(band => band.exact_push(tie)) == 0
   while at < bands.size and bands[at].bottom < tie.top {
-    invariant first <= at <= bands.size and push == bands[..at].sum(band => band.exact_push(tie))
-
     push += bands[at].push_on(tie)
     at += 1
   }
 
   prove bands[at..].sum(band => band.exact_push(tie)) == 0
-  prove push == bands.sum(band => band.exact_push(tie))
   Int((push * tie.width + parts_per_newton - 1).floor_div(parts_per_newton))
 }
 

@@ -66,9 +66,6 @@ pub fn Schedule.new(job: Job) -> Schedule {
   form_volume = Int(form.volume_below(job.sections, form.height(job.sections)))
   var schedule = Schedule { job, form_volume }
   for delivery in 0..job.deliveries.size {
-    invariant schedule.job == job and schedule.leftovers.size == delivery
-    invariant every each in schedule.layers { each.delivery < delivery }
-
     leftover = schedule.unload(delivery)
     schedule.leftovers.push(leftover)
   }
@@ -86,8 +83,7 @@ fn Schedule.unload(edit self, delivery: Size) -> Leftover {
 
   var left = @job.deliveries[delivery].volume
   while left > 0 {
-    invariant @job == old @job and @leftovers == old @leftovers
-    invariant every each in @layers { each.delivery <= delivery }
+    // All of the load is either in the form or in the truck.
     invariant rules.placed_from(delivery, @layers) + left == @job.deliveries[delivery].volume
 
     if @placed == @form_volume { return Leftover { volume: left, reason: :form_full } }

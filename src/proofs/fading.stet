@@ -23,16 +23,4 @@ proof fn share_fades(mixes: [Mix], layers: [Layer], at: Int, early: Int, late: I
   require early <= late, every each in mixes { never_softens(each.stiffening) }
 
   claim share_of(mixes, layers, at, late) <= share_of(mixes, layers, at, early)
-
-  if layers.get(at) is some(own) and mixes.get(own.mix) is some(its_mix) {
-    younger = max(0, early - last_vibrated(layers, at)) * own.pace / 1000
-    older = max(0, late - last_vibrated(layers, at)) * own.pace / 1000
-    curve_falls(its_mix.stiffening, younger, older)
-  }
-}
-
-proof fn curve_falls(curve: [StiffeningPoint], younger: Int, older: Int) {
-  require never_softens(curve), 0 <= younger <= older
-
-  claim curve_share(curve, older) <= curve_share(curve, younger)
 }

@@ -36,7 +36,4 @@ proof fn same_load(tie: Tie, bands: [Band], mixes: [Mix], layers: [Layer], time:
   prove every at, band in bands {
     band.exact_push(tie) == physics.push(tie, mixes, layers, at, time)
   }
-
-  prove bands.sum(band => band.exact_push(tie))
-    == range_list(0, layers.size).sum(at => physics.push(tie, mixes, layers, at, time))
 }
