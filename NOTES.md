@@ -14,3 +14,16 @@
 4. A seam is flagged wherever the lower layer had already set, and nowhere else.
 5. The crew is never told to pause or halt unless a tie needs it.
 6. No layer is placed before its truck arrives, before the layer below is finished, or after its concrete stops being workable.
+
+## Other rules
+- Deliveries are poured one at a time in the order that they're listed, even if a later one arrives first.
+- A truckload is split into the fewest layers that are no deeper than `max_layer_depth`, and of equal depth to within a millimeter. A layer is never made thinner to get it past a tie or in before a deadline.
+- A layer's whole weight counts from the second that it starts, and it only begins to stiffen when it ends.
+- A truck that can't place its next layer leaves at once, and doesn't hold up the next truck.
+- A plan ends as `halted` if the form isn't full, a truck was sent away for a tie's sake, and no layer was placed after that.
+- The vibrator loosens the whole of each layer that it gets into, and stops at one that has set.
+- Concrete keeps its delivery's temperature. Neither the weather nor its own heat is modeled.
+- A layer that has set goes on pushing as its stiffening curve says. A mix with no stiffening points stays liquid.
+- Heights, shares, loads, pumping times and setting times are rounded up. Paces, ages and working times are rounded down.
+- A load that equals a tie's capacity isn't an overload. If several ties would be overloaded, the first in the list is named.
+- A job is refused if any height of the wall has no section or no tie. That the ties also cover the wall's length isn't checked, so that one can stand for its row.

@@ -1,2 +1,85 @@
 # pour
-A library that plans the pour of a tall concrete wall, for a planning program in C.
+A library that plans the pour of a tall concrete wall, for a planning program in C. You give it the wall's sections, its ties, each mix's setting curves and the deliveries. It places each truckload in layers, as early as the ties allow, and returns the tie loads, the pauses, and the seams where a layer set before it was covered.
+
+Its answers are only as good as the curves, and don't replace a formwork design. NOTES.md lists what the model assumes.
+
+## Build it and try it
+
+    stet build --lib c pour.stet -o dist/c
+    cc -O2 -iquote dist/c hosts/c/planner.c dist/c/libpour.a -pthread -o dist/planner
+    dist/planner 3     # concrete at 3 °C needs six pauses
+    dist/planner 32    # at 32 °C it needs none, but a late truck leaves a seam
+
+## Call it
+This builds in the same way. Lengths are in millimeters, volumes in cubic millimeters, loads in newtons and times in seconds. dist/c/pour.h describes the types, and gives each field's range.
+
+```c
+#include "pour.h"
+#include <stdio.h>
+
+#define ONE(item) {.data = &(item), .size = 1}
+
+int main(void) {
+  pour_Section wall = {.bottom = 0, .top = 2000, .length = 4000, .thickness = 250};
+  pour_Tie tie = {.bottom = 0, .top = 2000, .width = 1000, .capacity = 42500};
+
+  // At 20 °C, this mix goes from a liquid to no sideways pressure in 4 hours.
+  pour_StiffeningPoint stiff = {.age = 4 * 3600, .share = 0};
+  pour_WarmthPoint mild = {.temperature = 20, .pace = 1000};
+  pour_Mix mix = {.unit_weight = 25000, .stiffening = ONE(stiff), .warmth = ONE(mild),
+                  .workable_for = 90 * 60, .sets_after = 4 * 3600};
+  pour_Delivery delivery = {.truck = 7, .mix = 0, .volume = INT64_C(2000) * pour_liter,
+                            .temperature = 20, .mixed_at = 0, .arrives_at = 20 * 60};
+
+  pour_Job job = {.sections = ONE(wall), .ties = ONE(tie), .mixes = ONE(mix),
+                  .deliveries = ONE(delivery),
+                  .crew = {.max_layer_depth = 1000, .pump_rate = 10000, .vibrator_reach = 0}};
+
+  pour_PlanOrProblem plan;
+  if (pour_TRY(NULL, plan = pour_Plan_new(&job)) != pour_RETURNED) return 1;
+  if (plan.kind == pour_PlanOrProblem_failed) return 1;
+
+  pour_PauseSlice pauses = pour_Plan_pauses(&plan.ok);
+  for (size_t at = 0; at < pauses.size; at++) {
+    printf("Wait %g minutes\n", (pauses.data[at].until - pauses.data[at].from) / 60.0);  // 48
+  }
+
+  pour_drop_Plan(&plan.ok);
+}
+```
+
+| Call | It returns |
+|-|-|
+| `pour_Plan_ending` | Whether the form is full, the concrete ran out, or a tie halted the pour |
+| `pour_Plan_layers` | Each layer's truck, mixing time, volume, heights and times |
+| `pour_Plan_pauses` | Each wait, and the tie that needs it |
+| `pour_Plan_seams` | Each joint whose lower layer had already set |
+| `pour_Plan_peaks` | Each tie's greatest load |
+| `pour_Plan_loads_at` | Each tie's load at any time. Free it with `pour_drop_IntList` |
+| `pour_Plan_leftovers` | What each truck takes back, and why |
+| `pour_Plan_unfilled` | The room that's left in the form |
+
+Slices last until their plan is dropped. A plan only holds for its own times and temperatures, so make a new one when a truck comes early, late or cold.
+
+A job that doesn't make sense, such as one with a band of wall that no tie holds, fails with a `pour_Problem`, which `pour_describe` puts into words. A number outside its range stops the call, and `pour_stopped()` says why. **Without `pour_TRY`, that aborts the program.**
+
+A wall of 1,000 layers and 10,000 ties takes about 2 seconds and 14 MB. The time grows faster than the layers do, so 10,000 of them take over a minute.
+
+## What's proved
+These hold for every plan that's returned.
+- **No tie is overloaded,** at any second during or after the pour. A load is what src/physics.stet defines from the supplied curves, and `pour_Plan_loads_at` returns exactly that.
+- **Every layer keeps its truck and its mixing time.**
+- **Volumes add up exactly.** Each delivery equals its layers plus its leftover, each layer's top is where the concrete so far comes up to, and the form never overflows.
+- **A seam is flagged wherever the lower layer had set when the next was started, and nowhere else.**
+- The vibrator loosens every layer within its reach, down to the first that has set.
+- No layer starts before its truck arrives or the last layer ends, and none ends after its concrete stops being workable.
+
+The proofs take the pace for a temperature as given. Reading it from the warmth curve is only tested.
+
+## What's only tested
+- That no pause is longer than the ties need, and no truck is sent away needlessly. Plans are compared with a slow model that tries every second (tests/model.tests).
+- The list of pauses, the depths of layers, pumping times, peak loads, and how a plan ends.
+- Which jobs are refused, and that the others give a plan without overflowing or looping forever.
+- The C interface and the sample planner (hosts/c/tests.c and test/hosts.sh).
+
+The ranges of numbers from C are checked on every call.
