@@ -38,6 +38,13 @@ test "a load jumps as each layer starts, and fades afterward" {
   expect plan.loads_at(1_000_000_000_000) == [0, 0, 0, 0]
 }
 
+test "even the quickest mix pushes like a liquid until it has been pumped" {
+  var job = plain_job(90_000, [truckload(1, 1000, 0)])
+  job.mixes[0].stiffening = [StiffeningPoint { age: 1, share: 0 }]
+  expect Plan(job).loads_at(each(0, 360))[0] == 12_500
+  expect Plan(job).loads_at(361)[0] == 0
+}
+
 test "a tie's peak needn't come with the last layer" {
   plan = Plan(plain_job(90_000, [truckload(1, 2000, 0), truckload(2, 1000, 5 * hour)]))
   expect plan.peaks() == [

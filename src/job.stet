@@ -1,7 +1,7 @@
 // What the planning program supplies, and the reasons that it can be refused.
 
 import ./form { Section }
-import ./mix { Mix, Pace, never_softens, pace_at }
+import ./mix { Mix, Pace, liquid, never_softens, pace_at }
 import ./units { Celsius, Height, Length, Newtons, Volume }
 
 // A tie rod, which holds the patch of form face from `bottom` to `top` that's `width` wide. The
@@ -73,7 +73,8 @@ pub Problem is Shown {
       :form_too_large => "the form's volume doesn't fit in 64 bits"
       :flat_tie(at) => "ties[{at}] has its top at or below its bottom"
       :gap_in_ties(height) => "no tie holds the form just above {height} mm"
-      :bad_stiffening_curve(at) => "mixes[{at}] needs ages that rise, and shares that never do"
+      :bad_stiffening_curve(at) =>
+        "mixes[{at}] needs ages that rise, shares that never do, and a share of {liquid} at age 0"
       :bad_warmth_curve(at) => "mixes[{at}] needs temperatures that rise"
       :workable_after_set(at) => "mixes[{at}] has to stop being workable before it sets"
       :unknown_mix(at) => "deliveries[{at}] names a mix that isn't in the job"
@@ -120,6 +121,11 @@ fn unbroken_height(bands: [(Height, Height)]) -> Height {
 
 fn validate_mix(given: Mix, at: Size) fails Problem {
   claim if succeeds { never_softens(given.stiffening) }
+
+  // A curve that's already stiff at age 0 would hide the push of fresh concrete.
+  if given.stiffening.first() is some(first) and first.age == 0 and first.share < liquid {
+    fail :bad_stiffening_curve(at)
+  }
 
   for next in 1..given.stiffening.size {
     (younger, older) = (given.stiffening[next - 1], given.stiffening[next])

@@ -37,6 +37,16 @@ test "curves that are out of order, or soften with age, are refused" {
   expect problem_after(job => { job.mixes[0].workable_for = 4 * hour }) == :workable_after_set(0)
 }
 
+test "a stiffening curve has to start as a liquid" {
+  (share, later_points) = (each(0, 999, 1000), each(0, 1))
+  problem = problem_after(job => {
+    job.mixes[0].stiffening.truncate(later_points)
+    job.mixes[0].stiffening.insert(0, StiffeningPoint { age: 0, share })
+  })
+
+  if share == 1000 { expect problem is none } else { expect problem == :bad_stiffening_curve(0) }
+}
+
 test "a delivery that the curves or the clock can't account for is refused" {
   temperature = each(4, 36)
   expect problem_after(job => { job.deliveries[1].temperature = temperature })

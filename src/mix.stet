@@ -19,7 +19,8 @@ pub data WarmthPoint { temperature: Celsius, pace: Pace }
 pub data Mix {
   // In newtons per cubic meter. Ordinary concrete is about 24,000.
   unit_weight: UnitWeight,
-  // Ages rise, and shares never do. It starts as a liquid, and stays at its last point for good.
+  // Ages rise, and shares never do. It starts as a liquid, so a point at age 0 has to have a share
+  // of 1000, and may be left out. It stays at its last point for good.
   stiffening: List<StiffeningPoint>,
   // Temperatures rise, and have to span those of the deliveries.
   warmth: List<WarmthPoint>,

@@ -146,7 +146,8 @@ fn poured(job: Job) -> Site {
 fn random_mix(edit dice: random.Rng) -> Mix {
   var stiffening = List<StiffeningPoint>(), age = dice.below(10), share = 1000
   for _ in 0..dice.below(5) {
-    share -= dice.below(share + 1)
+    fall = dice.below(share + 1)
+    if age > 0 { share -= fall }
     stiffening.push(StiffeningPoint { age, share })
     age += 1 + dice.below(30)
   }
