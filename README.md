@@ -80,6 +80,6 @@ The proofs take the pace for a temperature as given. Reading it from the warmth 
 - That no pause is longer than the ties need, and no truck is sent away needlessly. Plans are compared with a slow model that tries every second (tests/model.tests).
 - The list of pauses, the depths of layers, pumping times, peak loads, and how a plan ends.
 - Which jobs are refused, and that the others give a plan without overflowing or looping forever.
-- The C interface and the sample planner (hosts/c/tests.c and test/hosts.sh).
+- The C interface, the example above and the sample planner (hosts/c/tests.c and test/hosts.sh).
 
 The ranges of numbers from C are checked on every call.

@@ -1,13 +1,21 @@
 #!/bin/sh
-# Builds the library for C, and runs the C tests and the sample planner.
+# Builds the library for C, and runs the C tests, the example in README.md and the sample planner.
 set -e
 
 stet build --lib c pour.stet -o dist/c
-for program in tests planner; do
-  cc -O2 -Wall -Wextra -iquote dist/c "hosts/c/$program.c" dist/c/libpour.a -pthread -o "dist/$program"
+sed -n '/^```c$/,/^```$/p' README.md | grep -v '^```' > dist/example.c
+for source in hosts/c/tests.c hosts/c/planner.c dist/example.c; do
+  program=dist/$(basename "$source" .c)
+  cc -O2 -Wall -Wextra -Werror -iquote dist/c "$source" dist/c/libpour.a -pthread -o "$program"
 done
 
 dist/tests
+
+printed=$(dist/example)
+if [ "$printed" != 'Wait 48 minutes' ]; then
+  printf 'the example in README.md printed:\n%s\n' "$printed" >&2
+  exit 1
+fi
 
 # Expects the planner, at a temperature, to exit with a status and print a text so many times.
 expect() {
