@@ -2,7 +2,7 @@
 // none of the library's code.
 
 import random
-import ../pour { Plan }
+import ../pour { Ending, Peak, Plan }
 import ../src/form { Section }
 import ../src/job { Crew, Delivery, Job, Tie }
 import ../src/mix { Mix, StiffeningPoint, WarmthPoint }
@@ -18,6 +18,8 @@ type Site {
   pauses: List<Pause> = [],
   seams: List<Int> = [],
   leftovers: List<Leftover> = [],
+  // The tie that a truck was last sent away for, unless a lift has been added since.
+  halted_by: Size? = none,
 }
 
 // Returns the volume of each millimeter of the form.
@@ -107,10 +109,13 @@ fn Site.add_lift(edit self, truck: Delivery, volume: Int, top: Int) -> Departure
     if @lifts.last() is some(below) and below.sets <= start { @seams.push(@lifts.size) }
     @history.push(lifts)
     @lifts = lifts
+    @halted_by = none
     return none
   }
 
-  if blocker is some(tie) { :would_overload(tie) } else { :too_old }
+  tie = blocker else return :too_old
+  @halted_by = tie
+  :would_overload(tie)
 }
 
 fn Site.unload(edit self, truck: Delivery) -> Leftover {
@@ -131,6 +136,13 @@ fn Site.unload(edit self, truck: Delivery) -> Leftover {
     if @add_lift(truck, volume, top) is some(reason) { return Leftover { volume: left, reason } }
     left -= volume
   }
+}
+
+fn Site.unfilled(self) -> Int { slices(@job).sum() - @lifts.sum(lift => lift.volume) }
+
+fn Site.ending(self) -> Ending {
+  if @unfilled() == 0 { return :full }
+  if @halted_by is some(tie) { :halted(tie) } else { :out_of_concrete }
 }
 
 fn poured(job: Job) -> Site {
@@ -199,7 +211,7 @@ fn random_job(seed: u64) -> Job {
   Job { sections, ties, mixes: [random_mix(edit dice), random_mix(edit dice)], deliveries, crew }
 }
 
-test "a plan has the model's layers, pauses, seams and leftovers" (seed: u64) {
+test "a plan has the model's layers, pauses, seams, leftovers and ending" (seed: u64) {
   job = random_job(seed)
   (plan, site) = (Plan(job), poured(job))
   expect plan.layers().size == site.lifts.size
@@ -207,28 +219,32 @@ test "a plan has the model's layers, pauses, seams and leftovers" (seed: u64) {
     lift = site.lifts[at]
     expect layer.volume == lift.volume and layer.top == lift.top
     expect layer.starts_at == lift.start and layer.sets_at == lift.sets
+    expect layer.ends_at == site.history[at][at].rests_from and layer.pace == lift.pace
     expect layer.top - layer.bottom <= job.crew.max_layer_depth
   }
 
   expect plan.pauses() == site.pauses
   expect plan.seams().map(seam => Int(seam.upper_layer)) == site.seams
   expect plan.leftovers() == site.leftovers
+  expect plan.unfilled() == site.unfilled()
+  expect plan.ending() == site.ending()
 }
 
-test "at every second, loads match the model's and are within the peaks and capacities" (
-  seed: u64,
-) {
+test "loads at every second and their peaks match the model's, within capacity" (seed: u64) {
   job = random_job(seed)
   (plan, site) = (Plan(job), poured(job))
-  var highest = List.filled(job.ties.size, 0)
+  var peaks = List.filled(job.ties.size, Peak { load: 0, layer: none })
   for now in -70..400 {
     lifts = site.history.last_where(each => each[each.size - 1].start <= now) else []
     expected = loads(job, lifts, now)
     expect plan.loads_at(now) == expected
-    for tie, load in expected { highest[tie] = max(highest[tie], load) }
+    for tie, load in expected {
+      if load > peaks[tie].load { peaks[tie] = Peak { load, layer: lifts.size - 1 } }
+    }
   }
 
-  for tie, peak in plan.peaks() { expect peak.load == highest[tie] <= job.ties[tie].capacity }
+  expect plan.peaks() == peaks
+  for tie, peak in peaks { expect peak.load <= job.ties[tie].capacity }
 }
 
 test "the random jobs often reach each outcome" {
@@ -237,5 +253,7 @@ test "the random jobs often reach each outcome" {
   expect plans.count(plan => plan.seams().size > 0) >= 10
   expect plans.count(plan => plan.ending() is :full) >= 10
   expect plans.count(plan => plan.ending() is :halted(_)) >= 10
+  expect plans.count(plan => plan.ending() is :out_of_concrete) >= 10
+  expect plans.count(plan => plan.peaks().any(peak => peak.layer is none)) >= 10
   expect plans.count(plan => plan.leftovers().any(left => left.reason is :too_old)) >= 10
 }
