@@ -68,13 +68,11 @@ A wall of 1,000 layers and 10,000 ties takes about 2 seconds and 14 MB. The time
 ## What's proved
 These hold for every plan that's returned.
 - **No tie is overloaded,** at any second during or after the pour. A load is what src/physics.stet defines from the supplied curves, and `pour_Plan_loads_at` returns exactly that.
-- **Every layer keeps its truck and its mixing time.**
+- **Every layer keeps its truck and its mixing time.** It ages and sets at the pace that the warmth curve gives for its truck's temperature.
 - **Volumes add up exactly.** Each delivery equals its layers plus its leftover, each layer's top is where the concrete so far comes up to, and the form never overflows.
 - **A seam is flagged wherever the lower layer had set when the next was started, and nowhere else.**
 - The vibrator loosens every layer within its reach, down to the first that has set.
 - No layer starts before its truck arrives or the last layer ends, and none ends after its concrete stops being workable.
-
-The proofs take the pace for a temperature as given. Reading it from the warmth curve is only tested.
 
 ## What's only tested
 - That no pause is longer than the ties need, and no truck is sent away needlessly. Plans are compared with a slow model that tries every second (tests/model.tests).

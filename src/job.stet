@@ -1,7 +1,7 @@
 // What the planning program supplies, and the reasons that it can be refused.
 
 import ./form { Section }
-import ./mix { Mix, Pace, liquid, never_softens, pace_at }
+import ./mix { Mix, Pace, gets_warmer, liquid, never_softens, pace_at }
 import ./units { Celsius, Height, Length, Newtons, Volume }
 
 // A tie rod, which holds the patch of form face from `bottom` to `top` that's `width` wide. The
@@ -86,7 +86,7 @@ pub Problem is Shown {
 
 pub fn Job.validate(self) fails Problem {
   claim if succeeds {
-    every each in @mixes { never_softens(each.stiffening) }
+    every each in @mixes { never_softens(each.stiffening) and gets_warmer(each.warmth) }
   }
 
   validate_drawings(@sections, @ties)
@@ -120,7 +120,9 @@ fn unbroken_height(bands: [(Height, Height)]) -> Height {
 }
 
 fn validate_mix(given: Mix, at: Size) fails Problem {
-  claim if succeeds { never_softens(given.stiffening) }
+  claim if succeeds {
+    never_softens(given.stiffening) and gets_warmer(given.warmth)
+  }
 
   // A curve that's already stiff at age 0 would hide the push of fresh concrete.
   if given.stiffening.first() is some(first) and first.age == 0 and first.share < liquid {

@@ -73,8 +73,38 @@ pub fn share_at(curve: [StiffeningPoint], age: Int) -> Share {
   before.share
 }
 
+pub spec fn gets_warmer(curve: [WarmthPoint]) -> Bool {
+  every at, warmer in curve {
+    every before in 0..at { curve[before].temperature < warmer.temperature }
+  }
+}
+
+pub spec fn spans(curve: [WarmthPoint], temperature: Int) -> Bool {
+  curve.size > 0 and curve[0].temperature <= temperature <= curve[curve.size - 1].temperature
+}
+
+// `pace` is the warmth curve's value at a temperature, rounded down.
+pub spec fn is_pace_at(curve: [WarmthPoint], temperature: Int, pace: Int) -> Bool {
+  spans(curve, temperature)
+    and (every point in curve { point.temperature != temperature or point.pace == pace })
+    and every next in 1..curve.size {
+      if curve[next - 1].temperature < temperature < curve[next].temperature {
+        is_on_line(curve[next - 1], curve[next], temperature, pace)
+      }
+    }
+}
+
+spec fn is_on_line(colder: WarmthPoint, warmer: WarmthPoint, temperature: Int, pace: Int) -> Bool {
+  run = warmer.temperature - colder.temperature
+  rise = (warmer.pace - colder.pace) * (temperature - colder.temperature)
+  (pace - colder.pace) * run <= rise < (pace + 1 - colder.pace) * run
+}
+
 // Returns the pace, rounded down, or none if the curve doesn't span the temperature.
 pub fn pace_at(curve: [WarmthPoint], temperature: Celsius) -> Pace? {
+  claim if gets_warmer(curve) { (result is not none) == spans(curve, temperature) }
+  claim if gets_warmer(curve) and result is some(pace) { is_pace_at(curve, temperature, pace) }
+
   next = try curve.find_where(point => point.temperature >= temperature)
   warmer = curve[next]
   if warmer.temperature == temperature { return warmer.pace }

@@ -3,7 +3,7 @@
 import ./form { room_below }
 import ./job { Job }
 import ./layer { Layer }
-import ./mix { pace_at }
+import ./mix { is_pace_at }
 import ./physics
 
 pub spec fn ties_hold(job: Job, layers: [Layer], time: Int) -> Bool {
@@ -20,7 +20,7 @@ pub spec fn sets_by_its_curves(job: Job, own: Layer) -> Bool {
   source = job.deliveries.get(own.delivery) else return false
   its_mix = job.mixes.get(source.mix) else return false
   lifetime = own.sets_at - source.mixed_at
-  pace_at(its_mix.warmth, source.temperature) == own.pace
+  is_pace_at(its_mix.warmth, source.temperature, own.pace)
     and (lifetime - 1) * own.pace < its_mix.sets_after * 1000 <= lifetime * own.pace
 }
 

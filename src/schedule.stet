@@ -3,6 +3,7 @@
 import ./form { room_below, room_grows }
 import ./job { Job, LitersPerHour }
 import ./layer { Layer, is_stacked, lowest_reached, surface }
+import ./mix { gets_warmer }
 import ./pressure { first_overloaded }
 import ./rules
 import ./units { Time, Volume, liter }
@@ -34,6 +35,8 @@ pub type Schedule {
   pub readonly placed: Volume = 0,
   pub readonly form_volume: Volume,
 }
+  claim every each in @job.mixes { gets_warmer(each.warmth) }
+
   // No layer overloads a tie as it goes in.
   claim every at, each in @layers { rules.ties_hold(@job, @layers[..at + 1], each.starts_at) }
 
@@ -59,8 +62,9 @@ pub type Schedule {
   claim every each in @layers { rules.is_placed_in_time(@job, each) }
   claim rules.take_turns(@layers)
 
-// The job has to have been validated.
 pub fn Schedule.new(job: Job) -> Schedule {
+  proved require every each in job.mixes { gets_warmer(each.warmth) }
+
   claim result.job == job and result.leftovers.size == job.deliveries.size
 
   form_volume = Int(form.volume_below(job.sections, form.height(job.sections)))
