@@ -66,8 +66,11 @@ A job that doesn't make sense, such as one with a band of wall that no tie holds
 A wall of 1,000 layers and 10,000 ties takes about 2 seconds and 14 MB. The time grows faster than the layers do, so 10,000 of them take over a minute.
 
 ## What's proved
+A job is refused if it breaks a condition in src/validity.stet, and never otherwise.
+
 These hold for every plan that's returned.
 - **No tie is overloaded,** at any second during or after the pour. A load is what src/physics.stet defines from the supplied curves, and `pour_Plan_loads_at` returns exactly that.
+- **No concrete lies at a height that no tie holds.** Whether the ties also cover the wall's length isn't checked.
 - **Every layer keeps its truck and its mixing time.** It ages and sets at the pace that the warmth curve gives for its truck's temperature.
 - **Volumes add up exactly.** Each delivery equals its layers plus its leftover, each layer's top is where the concrete so far comes up to, and the form never overflows.
 - **A seam is flagged wherever the lower layer had set when the next was started, and nowhere else.**
@@ -77,7 +80,7 @@ These hold for every plan that's returned.
 ## What's only tested
 - That no pause is longer than the ties need, and no truck is sent away needlessly. Plans are compared with a slow model that tries every second (tests/model.tests).
 - The list of pauses, the depths of layers, pumping times, peak loads, and how a plan ends.
-- Which jobs are refused, and that the others give a plan without overflowing or looping forever.
+- Which problem a refusal names, and that a valid job gives a plan without overflowing or looping forever.
 - The C interface, the example above and the sample planner (hosts/c/tests.c and test/hosts.sh).
 
 The ranges of numbers from C are checked on every call.

@@ -2,11 +2,11 @@
 
 import ./src/job { Job, Problem }
 import ./src/layer { Layer, Seam, find_seams, is_stacked }
-import ./src/mix { never_softens }
 import ./src/physics { load_fades }
 import ./src/pressure { tie_loads }
 import ./src/schedule { Leftover, Pause, Schedule }
 import ./src/units { Newtons, Time, Volume }
+import ./src/validity { is_tied, is_valid }
 
 pub type Ending =
   | full
@@ -20,9 +20,10 @@ pub data Peak { load: Newtons, layer: Size? }
 
 // A suggested pour. It has its own copy of the job.
 pub type Plan { schedule: Schedule, seams: List<Seam>, peaks: List<Peak> }
-  claim every each in @schedule.job.mixes { never_softens(each.stiffening) }
 
 export fn Plan.new(job: Job) -> Plan fails Problem {
+  claim succeeds == is_valid(job)
+
   // The claims on Schedule and find_seams are about the caller's job, and all of its deliveries.
   claim if succeeds {
     result.schedule.job == job
@@ -43,7 +44,14 @@ export fn Plan.new(job: Job) -> Plan fails Problem {
 export fn describe(problem: Problem) -> Text { "{problem}" }
 
 // From the bottom up.
-export fn Plan.layers(self) -> [Layer] { @schedule.layers }
+export fn Plan.layers(self) -> [Layer] {
+  // No concrete lies against a band of the form that no tie holds.
+  claim every each in result {
+    every level in 0..each.top { is_tied(@schedule.job.ties, level) }
+  }
+
+  @schedule.layers
+}
 
 export fn Plan.pauses(self) -> [Pause] { @schedule.pauses }
 
@@ -81,6 +89,8 @@ export fn Plan.loads_at(self, time: Time) -> List<Newtons> {
   claim every at, tie in job.ties { result[at] <= tie.capacity }
 
   started = @layers().partition_point(each => each.starts_at <= time)
+  prove @layers()[..started].count(each => each.starts_at <= time) == started
+  prove @layers()[started..].count(each => each.starts_at <= time) == 0
   prove @layers()[..started] == in_form
   prove every tie in job.ties { physics.load(tie, job.mixes, in_form, time) <= tie.capacity } by {
     if started > 0 {

@@ -1,8 +1,9 @@
 // What the planning program supplies, and the reasons that it can be refused.
 
 import ./form { Section }
-import ./mix { Mix, Pace, gets_warmer, liquid, never_softens, pace_at }
+import ./mix { Mix, Pace, gets_warmer, liquid, pace_at }
 import ./units { Celsius, Height, Length, Newtons, Volume }
+import ./validity
 
 // A tie rod, which holds the patch of form face from `bottom` to `top` that's `width` wide. The
 // patch usually reaches halfway to the next tie on each side. `capacity` is its safe working load.
@@ -85,9 +86,7 @@ pub Problem is Shown {
 }
 
 pub fn Job.validate(self) fails Problem {
-  claim if succeeds {
-    every each in @mixes { never_softens(each.stiffening) and gets_warmer(each.warmth) }
-  }
+  claim succeeds == validity.is_valid(self)
 
   validate_drawings(@sections, @ties)
   for at, each in @mixes { validate_mix(each, at) }
@@ -95,6 +94,8 @@ pub fn Job.validate(self) fails Problem {
 }
 
 fn validate_drawings(sections: [Section], ties: [Tie]) fails Problem {
+  claim succeeds == validity.are_valid_drawings(sections, ties)
+
   if sections.find_where(each => each.top <= each.bottom) is some(at) { fail :flat_section(at) }
   if ties.find_where(tie => tie.top <= tie.bottom) is some(at) { fail :flat_tie(at) }
 
@@ -108,21 +109,30 @@ fn validate_drawings(sections: [Section], ties: [Tie]) fails Problem {
   if tied < top { fail :gap_in_ties(tied) }
 }
 
+spec fn cover(bands: [(Height, Height)], level: Int) -> Bool {
+  any band in bands { band.0 <= level < band.1 }
+}
+
 // Returns how high the bands reach from the foot of the wall before there's a gap.
 fn unbroken_height(bands: [(Height, Height)]) -> Height {
+  claim every level in 0..result { cover(bands, level) }
+  claim not cover(bands, result)
+
+  sorted = bands.sorted()
   var reached: Height = 0
-  for (bottom, top) in bands.sorted() {
+  for at, (bottom, top) in sorted {
+    invariant every band in sorted[..at] { band.1 <= reached }
+
     if bottom > reached { break }
     reached = max(reached, top)
   }
 
+  prove not cover(sorted, reached)
   reached
 }
 
 fn validate_mix(given: Mix, at: Size) fails Problem {
-  claim if succeeds {
-    never_softens(given.stiffening) and gets_warmer(given.warmth)
-  }
+  claim succeeds == validity.is_valid_mix(given)
 
   // A curve that's already stiff at age 0 would hide the push of fresh concrete.
   if given.stiffening.first() is some(first) and first.age == 0 and first.share < liquid {
@@ -143,6 +153,10 @@ fn validate_mix(given: Mix, at: Size) fails Problem {
 }
 
 fn validate_delivery(delivery: Delivery, at: Size, mixes: [Mix]) fails Problem {
+  proved require every each in mixes { gets_warmer(each.warmth) }
+
+  claim succeeds == validity.is_valid_delivery(delivery, mixes)
+
   its_mix = mixes.get(delivery.mix) else fail :unknown_mix(at)
   if pace_at(its_mix.warmth, delivery.temperature) is none { fail :temperature_off_curve(at) }
   if delivery.arrives_at < delivery.mixed_at { fail :arrives_before_mixed(at) }

@@ -29,6 +29,25 @@ test "a form that isn't tied all the way up is refused" {
   expect problem_after(job => { job.ties[2].top = 2000 }) == :flat_tie(2)
 }
 
+type Meter = Int where 0 <= it <= 4
+
+test "a refusal names the lowest band that no tie holds" (rows: List<(Meter, Meter)>) {
+  ties = rows.map(((one, other)) => Tie {
+    bottom: min(one, other) * 1000,
+    top: (max(one, other) + 1) * 1000,
+    width: 1000,
+    capacity: 50_000,
+  })
+
+  problem = problem_after(job => { job.ties = ties })
+  bare = [0, 1000, 2000, 3000].filter(level => not ties.any(tie => tie.bottom <= level < tie.top))
+  if bare.first() is some(level) {
+    expect problem == :gap_in_ties(level)
+  } else {
+    expect problem is none
+  }
+}
+
 test "curves that are out of order, or soften with age, are refused" {
   point =
     each(StiffeningPoint { age: 4 * hour, share: 0 }, StiffeningPoint { age: 5 * hour, share: 1 })

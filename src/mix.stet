@@ -85,6 +85,8 @@ pub spec fn spans(curve: [WarmthPoint], temperature: Int) -> Bool {
 
 // `pace` is the warmth curve's value at a temperature, rounded down.
 pub spec fn is_pace_at(curve: [WarmthPoint], temperature: Int, pace: Int) -> Bool {
+  opaque
+
   spans(curve, temperature)
     and (every point in curve { point.temperature != temperature or point.pace == pace })
     and every next in 1..curve.size {

@@ -3,10 +3,10 @@
 import ./form { room_below, room_grows }
 import ./job { Job, LitersPerHour }
 import ./layer { Layer, is_stacked, lowest_reached, surface }
-import ./mix { gets_warmer }
 import ./pressure { first_overloaded }
 import ./rules
 import ./units { Time, Volume, liter }
+import ./validity { is_valid }
 
 // Why a truck left.
 pub type Departure =
@@ -35,7 +35,7 @@ pub type Schedule {
   pub readonly placed: Volume = 0,
   pub readonly form_volume: Volume,
 }
-  claim every each in @job.mixes { gets_warmer(each.warmth) }
+  claim is_valid(@job)
 
   // No layer overloads a tie as it goes in.
   claim every at, each in @layers { rules.ties_hold(@job, @layers[..at + 1], each.starts_at) }
@@ -63,7 +63,7 @@ pub type Schedule {
   claim rules.take_turns(@layers)
 
 pub fn Schedule.new(job: Job) -> Schedule {
-  proved require every each in job.mixes { gets_warmer(each.warmth) }
+  proved require is_valid(job)
 
   claim result.job == job and result.leftovers.size == job.deliveries.size
 
