@@ -14,6 +14,12 @@ pub proof fn room_grows(sections: [Section], low: Int, high: Int) {
   claim if low <= high { room_below(sections, low) <= room_below(sections, high) }
 }
 
+pub proof fn has_room_at(sections: [Section], level: Int) {
+  require any section in sections { section.bottom <= level < section.top }
+
+  claim room_below(sections, level) < room_below(sections, level + 1)
+}
+
 pub fn height(sections: [Section]) -> Height {
   claim every section in sections { section.top <= result }
   claim result == 0 or any section in sections { section.top == result }

@@ -1,7 +1,7 @@
 // The terms in which the rules of NOTES.md are claimed.
 
 import ./form { room_below }
-import ./job { Job }
+import ./job { Job, LitersPerHour }
 import ./layer { Layer }
 import ./mix { is_pace_at }
 import ./physics
@@ -17,6 +17,8 @@ pub spec fn keeps_its_truck(job: Job, own: Layer) -> Bool {
 
 // Its pace is that of its truck's temperature, and it sets on reaching its mix's setting age.
 pub spec fn sets_by_its_curves(job: Job, own: Layer) -> Bool {
+  opaque
+
   source = job.deliveries.get(own.delivery) else return false
   its_mix = job.mixes.get(source.mix) else return false
   lifetime = own.sets_at - source.mixed_at
@@ -26,6 +28,8 @@ pub spec fn sets_by_its_curves(job: Job, own: Layer) -> Bool {
 
 // It starts after its truck arrives, and ends while it's workable.
 pub spec fn is_placed_in_time(job: Job, own: Layer) -> Bool {
+  opaque
+
   source = job.deliveries.get(own.delivery) else return false
   its_mix = job.mixes.get(source.mix) else return false
   source.arrives_at <= own.starts_at <= own.ends_at
@@ -56,4 +60,21 @@ pub spec fn heights_match_volumes(job: Job, layers: [Layer]) -> Bool {
     own.bottom == (layers.get(at - 1)?.top else 0)
       and fills_to(job, total_volume(layers[..at + 1]), own.top)
   }
+}
+
+// In seconds, rounded up.
+pub spec fn pumping_time(volume: Int, liters_per_hour: LitersPerHour) -> Int {
+  opaque
+
+  claim if volume > 0 { result > 0 }
+
+  (volume * 3600).ceil_div(liters_per_hour * 1_000_000)
+}
+
+// It holds some concrete, takes some time to pump, and is no deeper than the crew's limit.
+pub spec fn suits_the_crew(job: Job, own: Layer) -> Bool {
+  own.volume > 0
+    and own.top - own.bottom <= job.crew.max_layer_depth
+    and own.starts_at < own.ends_at
+    and own.ends_at - own.starts_at == pumping_time(own.volume, job.crew.pump_rate)
 }

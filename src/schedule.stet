@@ -58,6 +58,9 @@ pub type Schedule {
   claim @form_volume == room_below(@job.sections, form.height(@job.sections))
   claim is_stacked(@layers) and rules.heights_match_volumes(@job, @layers)
 
+  // No layer is empty, too deep, or pumped faster or slower than the pump's rate.
+  claim every each in @layers { rules.suits_the_crew(@job, each) }
+
   // No layer is placed too early or too late.
   claim every each in @layers { rules.is_placed_in_time(@job, each) }
   claim rules.take_turns(@layers)
@@ -103,30 +106,51 @@ fn Schedule.unload(edit self, delivery: Size) -> Leftover {
 // Returns how much of what's left in a truck goes into its next layer. A load is split evenly, so
 // that it doesn't end in a sliver.
 fn Schedule.next_volume(self, left: Volume) -> Volume {
-  claim result <= left and @placed + result <= @form_volume
+  proved require left > 0 and @placed < @form_volume
+
+  claim 0 < result <= left and @placed + result <= @form_volume
+  claim @placed + result <= room_below(@job.sections, surface(@layers) + @job.crew.max_layer_depth)
 
   fitting = min(left, @form_volume - @placed)
   rise = form.level_of(@job.sections, @placed + fitting) - surface(@layers)
+  proof room_grows(
+    @job.sections,
+    surface(@layers) + rise,
+    surface(@layers) + @job.crew.max_layer_depth,
+  )
   if rise <= @job.crew.max_layer_depth { return fitting }
 
   depth = rise.ceil_div(rise.ceil_div(@job.crew.max_layer_depth))
   proof room_grows(@job.sections, surface(@layers) + depth, surface(@layers) + rise - 1)
+  prove 1 <= depth <= @job.crew.max_layer_depth
+  proof room_grows(
+    @job.sections,
+    surface(@layers) + depth,
+    surface(@layers) + @job.crew.max_layer_depth,
+  )
+  proof room_grows(@job.sections, surface(@layers) + 1, surface(@layers) + depth)
+  prove validity.is_formed(@job.sections, surface(@layers))
+  proof form.has_room_at(@job.sections, surface(@layers))
   Int(form.volume_below(@job.sections, surface(@layers) + depth)) - @placed
 }
 
-spec fn Schedule.has_room_for(self, portion: Portion) -> Bool {
-  @placed + portion.volume <= @form_volume
+// The portion isn't empty, and fits in the form and in one layer.
+spec fn Schedule.can_take(self, portion: Portion) -> Bool {
+  portion.volume > 0
+    and @placed + portion.volume <= @form_volume
+    and @placed + portion.volume
+      <= room_below(@job.sections, surface(@layers) + @job.crew.max_layer_depth)
 }
 
 spec fn Schedule.is_safe(self, portion: Portion, time: Time) -> Bool {
-  @has_room_for(portion)
+  @can_take(portion)
     and @next_layer(portion, time) returns _
     and rules.ties_hold(@job, @layers + [@next_layer(portion, time)], time)
 }
 
 // Adds a layer as early as the ties allow, or else returns why the truck has to leave.
 fn Schedule.place(edit self, portion: Portion) -> Departure? {
-  proved require portion.delivery == @leftovers.size and @has_room_for(portion)
+  proved require portion.delivery == @leftovers.size and @can_take(portion)
 
   claim @job == old @job and @leftovers == old @leftovers
   claim if result is none {
@@ -154,14 +178,19 @@ fn Schedule.place(edit self, portion: Portion) -> Departure? {
     @pauses.push(pause)
   }
 
-  @layers.push(@next_layer(portion, starts_at))
+  added = @next_layer(portion, starts_at)
+  prove added.ends_at <= workable_until and added.pace == @job.pace_of(source)
+  prove (added.ends_at - source.mixed_at) * added.pace
+    <= (workable_until - source.mixed_at) * added.pace
+  prove rules.is_placed_in_time(@job, added)
+  @layers.push(added)
   @placed += portion.volume
   none
 }
 
 // Cuts a pause that's long enough down to the second. Loads only fall with waiting, so it bisects.
 fn Schedule.shortened(self, portion: Portion, longest: Pause) -> Pause {
-  proved require @has_room_for(portion)
+  proved require @can_take(portion)
 
   claim if longest.from <= longest.until { longest.from <= result.until <= longest.until }
   claim if @is_safe(portion, longest.until) { @is_safe(portion, result.until) }
@@ -181,7 +210,7 @@ fn Schedule.shortened(self, portion: Portion, longest: Pause) -> Pause {
 
 // Returns a tie that would be overloaded if the next layer were started at `time`.
 fn Schedule.overloaded_by(self, portion: Portion, time: Time) -> Size? {
-  proved require @has_room_for(portion)
+  proved require @can_take(portion)
 
   claim (result is none) == @is_safe(portion, time)
 
@@ -189,9 +218,13 @@ fn Schedule.overloaded_by(self, portion: Portion, time: Time) -> Size? {
 }
 
 fn Schedule.next_layer(self, portion: Portion, starts_at: Time) -> Layer {
-  proved require @has_room_for(portion)
+  proved require @can_take(portion)
 
   claim result.bottom <= result.top by { room_grows(@job.sections, result.top, result.bottom - 1) }
+  claim rules.sets_by_its_curves(@job, result)
+  claim rules.suits_the_crew(@job, result) by {
+    room_grows(@job.sections, result.bottom + @job.crew.max_layer_depth, result.top - 1)
+  }
 
   source = @job.deliveries[portion.delivery]
   pace = @job.pace_of(source)
@@ -213,6 +246,8 @@ fn Schedule.next_layer(self, portion: Portion, starts_at: Time) -> Layer {
 }
 
 fn seconds_to_pump(volume: Volume, rate: LitersPerHour) -> Int {
+  claim result == rules.pumping_time(volume, rate)
+
   per_hour = rate * liter
   Int((i128(volume) * 3600 + per_hour - 1) / per_hour)
 }
