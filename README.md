@@ -70,6 +70,7 @@ A job is refused if it breaks a condition in src/validity.stet, and never otherw
 
 These hold for every plan that's returned.
 - **No tie is overloaded,** at any second during or after the pour. A load is what src/physics.stet defines from the supplied curves, and `pour_Plan_loads_at` returns exactly that.
+- **A peak is the greatest load that its tie takes at any second,** and its layer is the one whose start first brings that load.
 - **No concrete lies at a height that no tie holds.** Whether the ties also cover the wall's length isn't checked.
 - **Every layer keeps its truck and its mixing time.** It ages and sets at the pace that the warmth curve gives for its truck's temperature.
 - **Volumes add up exactly.** Each delivery equals its layers plus its leftover, each layer's top is where the concrete so far comes up to, and the form never overflows.
@@ -80,7 +81,7 @@ These hold for every plan that's returned.
 
 ## What's only tested
 - That no pause is longer than the ties need, and no truck is sent away needlessly. Plans are compared with a slow model that tries every second (tests/model.tests).
-- The list of pauses, that a truckload is split evenly, peak loads, and how a plan ends.
+- The list of pauses, that a truckload is split evenly, and how a plan ends.
 - Which problem a refusal names, and that a valid job gives a plan without overflowing or looping forever.
 - The C interface, the example above and the sample planner (hosts/c/tests.c and test/hosts.sh).
 

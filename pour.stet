@@ -1,9 +1,11 @@
 // Plans the pour of a tall concrete wall, for a planning program in C.
 
 import ./src/job { Job, Problem }
-import ./src/layer { Layer, Seam, find_seams, is_stacked }
+import ./src/layer { Layer, Seam, find_seams }
+import ./src/peak { Peak, find_peaks, is_peak }
 import ./src/physics { load_fades }
 import ./src/pressure { tie_loads }
+import ./src/rules
 import ./src/schedule { Leftover, Pause, Schedule }
 import ./src/units { Newtons, Time, Volume }
 import ./src/validity { is_tied, is_valid }
@@ -14,12 +16,11 @@ pub type Ending =
   // The next layer would have overloaded this tie.
   | halted(Size)
 
-// A tie's greatest load, and the first layer whose start brings it. That's none if it's never
-// loaded.
-pub data Peak { load: Newtons, layer: Size? }
-
 // A suggested pour. It has its own copy of the job.
 pub type Plan { schedule: Schedule, seams: List<Seam>, peaks: List<Peak> }
+  claim @peaks.size == @schedule.job.ties.size and every at, tie in @schedule.job.ties {
+    is_peak(@peaks[at], @schedule.job, @schedule.layers, tie)
+  }
 
 export fn Plan.new(job: Job) -> Plan fails Problem {
   claim succeeds == is_valid(job)
@@ -30,13 +31,14 @@ export fn Plan.new(job: Job) -> Plan fails Problem {
       and result.layers() == result.schedule.layers
       and result.leftovers() == result.schedule.leftovers
       and result.leftovers().size == job.deliveries.size
+      and result.peaks() == result.peaks
       and result.seams() == find_seams(result.layers())
   }
 
   job.validate()
   schedule = Schedule(job)
   seams = find_seams(schedule.layers)
-  peaks = find_peaks(job, schedule.layers)
+  peaks = find_peaks(schedule)
   Plan { schedule, seams, peaks }
 }
 
@@ -80,18 +82,16 @@ export fn Plan.ending(self) -> Ending {
 // Returns each tie's load at any time before, during or after the pour.
 export fn Plan.loads_at(self, time: Time) -> List<Newtons> {
   spec job = @schedule.job
-  spec in_form = @layers()[..@layers().count(each => each.starts_at <= time)]
 
   claim result.size == job.ties.size
-  claim every at, tie in job.ties { result[at] == physics.load(tie, job.mixes, in_form, time) }
+  claim every at, tie in job.ties { result[at] == rules.load_at(job, @layers(), tie, time) }
 
   // No tie is ever overloaded.
   claim every at, tie in job.ties { result[at] <= tie.capacity }
 
   started = @layers().partition_point(each => each.starts_at <= time)
-  prove @layers()[..started].count(each => each.starts_at <= time) == started
-  prove @layers()[started..].count(each => each.starts_at <= time) == 0
-  prove @layers()[..started] == in_form
+  spec in_form = @layers()[..started]
+  prove started == rules.started_by(@layers(), time) by { rules.start_in_order(@layers(), time) }
   prove every tie in job.ties { physics.load(tie, job.mixes, in_form, time) <= tie.capacity } by {
     if started > 0 {
       load_fades(tie, job.mixes, in_form, in_form[started - 1].starts_at, time)
@@ -99,18 +99,4 @@ export fn Plan.loads_at(self, time: Time) -> List<Newtons> {
   }
 
   tie_loads(@schedule.job.ties, @schedule.job.mixes, @layers()[..started], time)
-}
-
-// Loads only fall between layers, so each peak comes as a layer starts.
-fn find_peaks(job: Job, layers: [Layer]) -> List<Peak> {
-  proved require is_stacked(layers)
-
-  var peaks = List.filled(job.ties.size, Peak { load: 0, layer: none })
-  for at, newest in layers {
-    for tie, load in tie_loads(job.ties, job.mixes, layers[..at + 1], newest.starts_at) {
-      if load > peaks[tie].load { peaks[tie] = Peak { load, layer: at } }
-    }
-  }
-
-  peaks
 }

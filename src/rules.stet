@@ -1,7 +1,7 @@
 // The terms in which the rules of NOTES.md are claimed.
 
 import ./form { room_below }
-import ./job { Job, LitersPerHour }
+import ./job { Job, LitersPerHour, Tie }
 import ./layer { Layer }
 import ./mix { is_pace_at }
 import ./physics
@@ -40,6 +40,27 @@ pub spec fn take_turns(layers: [Layer]) -> Bool {
   every at, upper in layers {
     every below in 0..at { layers[below].ends_at <= upper.starts_at }
   }
+}
+
+pub spec fn started_by(layers: [Layer], time: Int) -> Int {
+  layers.count(each => each.starts_at <= time)
+}
+
+// The layers that have been started are the lowest ones.
+pub proof fn start_in_order(layers: [Layer], time: Int) {
+  require take_turns(layers), every each in layers { each.starts_at <= each.ends_at }
+
+  claim every at, each in layers { (each.starts_at <= time) == (at < started_by(layers, time)) }
+
+  started = layers.find_where(each => each.starts_at > time) else layers.size
+  prove layers[..started].count(each => each.starts_at <= time) == started
+  prove layers[started..].count(each => each.starts_at <= time) == 0
+  prove started_by(layers, time) == started
+}
+
+// A tie's load at any second of a pour.
+pub spec fn load_at(job: Job, layers: [Layer], tie: Tie, time: Int) -> Int {
+  physics.load(tie, job.mixes, layers[..started_by(layers, time)], time)
 }
 
 pub spec fn total_volume(layers: [Layer]) -> Int { layers.sum(each => each.volume) }

@@ -2,10 +2,11 @@
 // none of the library's code.
 
 import random
-import ../pour { Ending, Peak, Plan }
+import ../pour { Ending, Plan }
 import ../src/form { Section }
 import ../src/job { Crew, Delivery, Job, Tie }
 import ../src/mix { Mix, StiffeningPoint, WarmthPoint }
+import ../src/peak { Peak }
 import ../src/schedule { Departure, Leftover, Pause }
 
 type Lift { mix: Size, pace: Int, sets: Int, volume: Int, top: Int, start: Int, rests_from: Int }
