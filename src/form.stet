@@ -42,6 +42,21 @@ pub fn volume_below(sections: [Section], level: Height) -> i128 {
   volume
 }
 
+// The lowest level with room for `volume` below it, or else the top of the form.
+pub spec fn lowest_level_for(sections: [Section], volume: Int) -> Int {
+  opaque
+
+  claim 0 <= result <= height(sections)
+  claim result == height(sections) or volume <= room_below(sections, result)
+  claim every level in 0..result { room_below(sections, level) < volume }
+
+  for level in 0..height(sections) {
+    if volume <= room_below(sections, level) { return level }
+  }
+
+  height(sections)
+}
+
 // Returns the level that a volume of concrete fills the form to, rounded up to a millimeter.
 pub fn level_of(sections: [Section], volume: Volume) -> Height {
   proved require volume <= room_below(sections, height(sections))
@@ -49,6 +64,9 @@ pub fn level_of(sections: [Section], volume: Volume) -> Height {
   claim result <= height(sections)
   claim volume <= room_below(sections, result)
   claim result == 0 or room_below(sections, result - 1) < volume
+  claim result == lowest_level_for(sections, volume) by {
+    room_grows(sections, lowest_level_for(sections, volume), result - 1)
+  }
 
   var low: Height = 0, high = height(sections)
   while low < high {

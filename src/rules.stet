@@ -1,10 +1,11 @@
 // The terms in which the rules of NOTES.md are claimed.
 
-import ./form { room_below }
+import ./form { lowest_level_for, room_below }
 import ./job { Job, LitersPerHour, Tie }
 import ./layer { Layer }
 import ./mix { is_pace_at }
 import ./physics
+import ./units { Length }
 
 pub spec fn ties_hold(job: Job, layers: [Layer], time: Int) -> Bool {
   every tie in job.ties { physics.load(tie, job.mixes, layers, time) <= tie.capacity }
@@ -98,4 +99,30 @@ pub spec fn suits_the_crew(job: Job, own: Layer) -> Bool {
     and own.top - own.bottom <= job.crew.max_layer_depth
     and own.starts_at < own.ends_at
     and own.ends_at - own.starts_at == pumping_time(own.volume, job.crew.pump_rate)
+}
+
+pub spec fn room_left(job: Job, layers: [Layer]) -> Int {
+  room_below(job.sections, form.height(job.sections)) - total_volume(layers)
+}
+
+// The volume of a delivery's next layer. As much as the form has room for is divided into the
+// fewest layers that the crew's limit allows, and this is the first of them.
+pub spec fn even_portion(job: Job, below: [Layer], delivery: Int) -> Int {
+  opaque
+
+  source = job.deliveries.get(delivery) else return 0
+  fitting = min(source.volume - placed_from(delivery, below), room_left(job, below))
+  bottom = below.last()?.top else 0
+  rise = lowest_level_for(job.sections, total_volume(below) + fitting) - bottom
+  if rise <= job.crew.max_layer_depth { return fitting }
+
+  top = bottom + even_depth(rise, job.crew.max_layer_depth)
+  room_below(job.sections, top) - total_volume(below)
+}
+
+pub spec fn even_depth(rise: Int, limit: Length) -> Int {
+  opaque
+
+  parts = rise.ceil_div(limit)
+  if parts > 0 { rise.ceil_div(parts) } else { 0 }
 }

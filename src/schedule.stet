@@ -5,7 +5,7 @@ import ./job { Job, LitersPerHour }
 import ./layer { Layer, is_stacked, lowest_reached, surface }
 import ./pressure { first_overloaded }
 import ./rules
-import ./units { Time, Volume, liter }
+import ./units { Length, Time, Volume, liter }
 import ./validity { is_valid }
 
 // Why a truck left.
@@ -61,6 +61,11 @@ pub type Schedule {
   // No layer is empty, too deep, or pumped faster or slower than the pump's rate.
   claim every each in @layers { rules.suits_the_crew(@job, each) }
 
+  // No layer is made thinner or thicker than an even split gives.
+  claim every at, each in @layers {
+    each.volume == rules.even_portion(@job, @layers[..at], each.delivery)
+  }
+
   // No layer is placed too early or too late.
   claim every each in @layers { rules.is_placed_in_time(@job, each) }
   claim rules.take_turns(@layers)
@@ -95,7 +100,7 @@ fn Schedule.unload(edit self, delivery: Size) -> Leftover {
 
     if @placed == @form_volume { return Leftover { volume: left, reason: :form_full } }
 
-    portion = Portion { delivery, volume: @next_volume(left) }
+    portion = @next_portion(delivery, left)
     if @place(portion) is some(reason) { return Leftover { volume: left, reason } }
     left -= portion.volume
   }
@@ -105,38 +110,42 @@ fn Schedule.unload(edit self, delivery: Size) -> Leftover {
 
 // Returns how much of what's left in a truck goes into its next layer. A load is split evenly, so
 // that it doesn't end in a sliver.
-fn Schedule.next_volume(self, left: Volume) -> Volume {
-  proved require left > 0 and @placed < @form_volume
+fn Schedule.next_portion(self, delivery: Size, left: Volume) -> Portion {
+  proved require delivery < @job.deliveries.size and left > 0 and @placed < @form_volume
+  proved require rules.placed_from(delivery, @layers) + left == @job.deliveries[delivery].volume
 
-  claim 0 < result <= left and @placed + result <= @form_volume
-  claim @placed + result <= room_below(@job.sections, surface(@layers) + @job.crew.max_layer_depth)
+  claim result.delivery == delivery and result.volume <= left and @can_take(result)
 
+  (bottom, limit) = (surface(@layers), @job.crew.max_layer_depth)
   fitting = min(left, @form_volume - @placed)
-  rise = form.level_of(@job.sections, @placed + fitting) - surface(@layers)
-  proof room_grows(
-    @job.sections,
-    surface(@layers) + rise,
-    surface(@layers) + @job.crew.max_layer_depth,
-  )
-  if rise <= @job.crew.max_layer_depth { return fitting }
+  rise = form.level_of(@job.sections, @placed + fitting) - bottom
+  proof room_grows(@job.sections, bottom + rise, bottom + limit)
+  if rise <= limit { return Portion { delivery, volume: fitting } }
 
-  depth = rise.ceil_div(rise.ceil_div(@job.crew.max_layer_depth))
-  proof room_grows(@job.sections, surface(@layers) + depth, surface(@layers) + rise - 1)
-  prove 1 <= depth <= @job.crew.max_layer_depth
-  proof room_grows(
-    @job.sections,
-    surface(@layers) + depth,
-    surface(@layers) + @job.crew.max_layer_depth,
-  )
-  proof room_grows(@job.sections, surface(@layers) + 1, surface(@layers) + depth)
-  prove validity.is_formed(@job.sections, surface(@layers))
-  proof form.has_room_at(@job.sections, surface(@layers))
-  Int(form.volume_below(@job.sections, surface(@layers) + depth)) - @placed
+  top = bottom + first_depth(rise, limit)
+  proof {
+    room_grows(@job.sections, top, bottom + rise - 1)
+    room_grows(@job.sections, top, bottom + limit)
+    room_grows(@job.sections, bottom + 1, top)
+    prove validity.is_formed(@job.sections, bottom)
+    form.has_room_at(@job.sections, bottom)
+  }
+
+  Portion { delivery, volume: Int(form.volume_below(@job.sections, top)) - @placed }
 }
 
-// The portion isn't empty, and fits in the form and in one layer.
+fn first_depth(rise: Int, limit: Length) -> Int {
+  require rise > limit
+
+  claim 0 < result <= limit and result == rules.even_depth(rise, limit)
+
+  rise.ceil_div(rise.ceil_div(limit))
+}
+
+// The portion is its truck's next. It isn't empty, and fits in the form and in one layer.
 spec fn Schedule.can_take(self, portion: Portion) -> Bool {
-  portion.volume > 0
+  portion.volume == rules.even_portion(@job, @layers, portion.delivery)
+    and portion.volume > 0
     and @placed + portion.volume <= @form_volume
     and @placed + portion.volume
       <= room_below(@job.sections, surface(@layers) + @job.crew.max_layer_depth)

@@ -248,6 +248,19 @@ test "loads at every second and their peaks match the model's, within capacity" 
   for tie, peak in peaks { expect peak.load <= job.ties[tie].capacity }
 }
 
+test "a truckload that's all used goes into the fewest layers, of equal depth" (seed: u64) {
+  job = random_job(seed)
+  plan = Plan(job)
+  for at, leftover in plan.leftovers() {
+    own = plan.layers().filter(layer => layer.delivery == at)
+    if own.size < 2 or leftover.reason is :too_old | :would_overload(_) { continue }
+
+    depths = own.map(layer => layer.top - layer.bottom)
+    expect depths.sum() > (depths.size - 1) * job.crew.max_layer_depth
+    expect depths.all(one => depths.all(other => one - other <= 1))
+  }
+}
+
 test "the random jobs often reach each outcome" {
   plans = List.filled_by(200, seed => Plan(random_job(u64(seed))))
   expect plans.count(plan => plan.pauses().size > 0) >= 10
