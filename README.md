@@ -75,13 +75,14 @@ These hold for every plan that's returned.
 - **Every layer keeps its truck and its mixing time.** It ages and sets at the pace that the warmth curve gives for its truck's temperature.
 - **Volumes add up exactly.** Each delivery equals its layers plus its leftover, each layer's top is where the concrete so far comes up to, and the form never overflows.
 - **A seam is flagged wherever the lower layer had set when the next was started, and nowhere else.**
+- **No pause is longer than a tie needs.** Starting its layer at any second of the pause would overload the tie that it names. Every other layer starts as soon as its truck and the pump are ready.
 - The vibrator loosens every layer within its reach, down to the first that has set.
 - No layer is empty or deeper than the crew's limit, and each takes as long as the pump needs for its volume.
 - No layer starts before its truck arrives or the last layer ends, and none ends after its concrete stops being workable.
 
 ## What's only tested
-- That no pause is longer than the ties need, and no truck is sent away needlessly. Plans are compared with a slow model that tries every second (tests/model.tests).
-- The list of pauses, that a truckload is split evenly, and how a plan ends.
+- That no truck is sent away needlessly. Plans are compared with a slow model that tries every second (tests/model.tests).
+- That the formula for a split gives layers of equal depth, and how a plan ends.
 - Which problem a refusal names, and that a valid job gives a plan without overflowing or looping forever.
 - The C interface, the example above and the sample planner (hosts/c/tests.c and test/hosts.sh).
 

@@ -29,6 +29,7 @@ export fn Plan.new(job: Job) -> Plan fails Problem {
   claim if succeeds {
     result.schedule.job == job
       and result.layers() == result.schedule.layers
+      and result.pauses() == result.schedule.pauses
       and result.leftovers() == result.schedule.leftovers
       and result.leftovers().size == job.deliveries.size
       and result.peaks() == result.peaks

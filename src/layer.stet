@@ -54,6 +54,13 @@ pub fn lowest_reached(layers: [Layer], reach: Int, time: Time) -> Size {
   if untouched is some(at) { at + 1 } else { 0 }
 }
 
+// Layers set as time passes, so the vibrator never gets deeper for waiting.
+pub proof fn reach_shrinks(layers: [Layer], reach: Int, early: Time, late: Time) {
+  require early <= late
+
+  claim lowest_reached(layers, reach, early) <= lowest_reached(layers, reach, late)
+}
+
 pub fn find_seams(layers: [Layer]) -> List<Seam> {
   // A seam is flagged only where the lower layer had already set.
   claim every seam in result {

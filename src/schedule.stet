@@ -1,5 +1,6 @@
 // Decides which layers each truckload becomes, and when each is placed.
 
+import ./delays { could_follow, holds_up, ready_at }
 import ./form { room_below, room_grows }
 import ./job { Job, LitersPerHour }
 import ./layer { Layer, is_stacked, lowest_reached, surface }
@@ -61,14 +62,20 @@ pub type Schedule {
   // No layer is empty, too deep, or pumped faster or slower than the pump's rate.
   claim every each in @layers { rules.suits_the_crew(@job, each) }
 
-  // No layer is made thinner or thicker than an even split gives.
-  claim every at, each in @layers {
-    each.volume == rules.even_portion(@job, @layers[..at], each.delivery)
-  }
+  // Each is the layer that an even split gives, which is the one that a pause is judged by.
+  claim every at, each in @layers { could_follow(@job, @layers[..at], each) }
 
   // No layer is placed too early or too late.
   claim every each in @layers { rules.is_placed_in_time(@job, each) }
   claim rules.take_turns(@layers)
+
+  // The crew never pauses for longer than a tie needs, and each wait is listed once, in order.
+  claim every pause in @pauses { delays.is_needed(pause, @job, @layers) }
+  claim every at in 1..@pauses.size { @pauses[at - 1].before_layer < @pauses[at].before_layer }
+  claim every at, each in @layers {
+    each.starts_at == ready_at(@job, @layers[..at], each.delivery)
+      or any pause in @pauses { pause.before_layer == at }
+  }
 
 pub fn Schedule.new(job: Job) -> Schedule {
   proved require is_valid(job)
@@ -177,21 +184,20 @@ fn Schedule.place(edit self, portion: Portion) -> Departure? {
   last_chance = workable_until - seconds_to_pump(portion.volume, @job.crew.pump_rate)
   if last_chance < ready { return :too_old }
 
-  var starts_at: Time = ready
+  var pause: Pause? = none
   if @overloaded_by(portion, ready) is some(first_tie) {
     if @overloaded_by(portion, last_chance) is some(tie) { return :would_overload(tie) }
 
     longest = Pause { before_layer: @layers.size, from: ready, until: last_chance, tie: first_tie }
     pause = @shortened(portion, longest)
-    starts_at = pause.until
-    @pauses.push(pause)
   }
 
-  added = @next_layer(portion, starts_at)
+  added = @next_layer(portion, pause?.until else ready)
   prove added.ends_at <= workable_until and added.pace == @job.pace_of(source)
   prove (added.ends_at - source.mixed_at) * added.pace
     <= (workable_until - source.mixed_at) * added.pace
   prove rules.is_placed_in_time(@job, added)
+  if pause is some(needed) { @pauses.push(needed) }
   @layers.push(added)
   @placed += portion.volume
   none
@@ -200,12 +206,18 @@ fn Schedule.place(edit self, portion: Portion) -> Departure? {
 // Cuts a pause that's long enough down to the second. Loads only fall with waiting, so it bisects.
 fn Schedule.shortened(self, portion: Portion, longest: Pause) -> Pause {
   proved require @can_take(portion)
+  proved require ready_at(@job, @layers, portion.delivery) <= longest.from < longest.until
+  proved require holds_up(@job, @layers, portion.delivery, longest.tie, longest.from + 1)
 
-  claim if longest.from <= longest.until { longest.from <= result.until <= longest.until }
+  claim result.before_layer == longest.before_layer
+  claim result.from == longest.from < result.until <= longest.until
+  claim holds_up(@job, @layers, portion.delivery, result.tie, result.until)
   claim if @is_safe(portion, longest.until) { @is_safe(portion, result.until) }
 
   var pause = longest, too_soon = longest.from
   while pause.until - too_soon > 1 {
+    invariant holds_up(@job, @layers, portion.delivery, pause.tie, too_soon + 1)
+
     middle = too_soon + (pause.until - too_soon) / 2
     if @overloaded_by(portion, middle) is some(tie) {
       (too_soon, pause.tie) = (middle, tie)
@@ -219,9 +231,14 @@ fn Schedule.shortened(self, portion: Portion, longest: Pause) -> Pause {
 
 // Returns a tie that would be overloaded if the next layer were started at `time`.
 fn Schedule.overloaded_by(self, portion: Portion, time: Time) -> Size? {
-  proved require @can_take(portion)
+  proved require @can_take(portion) and time >= ready_at(@job, @layers, portion.delivery)
 
   claim (result is none) == @is_safe(portion, time)
+  claim if result is some(tie) { holds_up(@job, @layers, portion.delivery, tie, time + 1) } by {
+    if result is some(tie) {
+      delays.sooner_is_no_safer(@job, @layers, @next_layer(portion, time), tie)
+    }
+  }
 
   first_overloaded(@job.ties, @job.mixes, @layers + [@next_layer(portion, time)], time)
 }
@@ -233,6 +250,10 @@ fn Schedule.next_layer(self, portion: Portion, starts_at: Time) -> Layer {
   claim rules.sets_by_its_curves(@job, result)
   claim rules.suits_the_crew(@job, result) by {
     room_grows(@job.sections, result.bottom + @job.crew.max_layer_depth, result.top - 1)
+  }
+
+  claim if starts_at >= ready_at(@job, @layers, portion.delivery) {
+    could_follow(@job, @layers, result)
   }
 
   source = @job.deliveries[portion.delivery]

@@ -11,8 +11,7 @@ pub proof fn load_fades(tie: Tie, mixes: [Mix], layers: [Layer], early: Int, lat
     push(tie, mixes, layers, at, late) <= push(tie, mixes, layers, at, early)
   } by {
     share_fades(mixes, layers, at, early, late)
-    prove every each in layers { weight(mixes, each) >= 0 }
-    prove liquid_push(tie, mixes, layers, at) >= 0
+    never_pulls(tie, mixes, layers, at)
   }
 
   prove range_list(0, layers.size).sum(at => push(tie, mixes, layers, at, late))
@@ -23,4 +22,12 @@ proof fn share_fades(mixes: [Mix], layers: [Layer], at: Int, early: Int, late: I
   require early <= late, every each in mixes { never_softens(each.stiffening) }
 
   claim share_of(mixes, layers, at, late) <= share_of(mixes, layers, at, early)
+}
+
+proof fn never_pulls(tie: Tie, mixes: [Mix], layers: [Layer], at: Int) {
+  require is_stacked(layers)
+
+  claim liquid_push(tie, mixes, layers, at) >= 0
+
+  prove every each in layers { weight(mixes, each) >= 0 }
 }
