@@ -8,7 +8,7 @@ import ./job { Job }
 import ./layer { Layer, is_stacked, lowest_reached }
 import ./physics
 import ./rules
-import ./schedule { Pause }
+import ./schedule { Departure, Pause }
 import ./validity { is_valid }
 
 // The first second at which a delivery's truck has arrived and the pump is free.
@@ -55,4 +55,28 @@ pub spec fn is_needed(pause: Pause, job: Job, layers: [Layer]) -> Bool {
   below = layers[..pause.before_layer]
   ready_at(job, below, own.delivery) == pause.from < pause.until == own.starts_at
     and holds_up(job, below, own.delivery, pause.tie, pause.until)
+}
+
+// The layers that were in the form when a delivery's truck left.
+pub spec fn left_behind(layers: [Layer], delivery: Int) -> [Layer] {
+  layers.filter(each => each.delivery <= delivery)
+}
+
+// The reason that a truck left is true, with `below` in the form.
+pub spec fn had_to_leave(job: Job, below: [Layer], delivery: Int, reason: Departure) -> Bool {
+  opaque
+
+  source = job.deliveries.get(delivery) else return false
+  if rules.placed_from(delivery, below) == source.volume { return reason is :emptied }
+  if rules.room_left(job, below) == 0 { return reason is :form_full }
+  if not any trial: Layer { is_timely(job, below, delivery, trial) } { return reason is :too_old }
+
+  reason is :would_overload(tie) and every trial: Layer {
+    if is_timely(job, below, delivery, trial) { overloads(job, below, trial, tie) }
+  }
+}
+
+// It's the delivery's next layer, at a time when it can still be finished.
+pub spec fn is_timely(job: Job, below: [Layer], delivery: Int, own: Layer) -> Bool {
+  own.delivery == delivery and could_follow(job, below, own) and rules.is_placed_in_time(job, own)
 }

@@ -52,6 +52,11 @@ pub fn Job.pace_of(self, delivery: Delivery) -> Pace {
   pace_at(@mixes[delivery.mix].warmth, delivery.temperature) else panic("the job wasn't validated")
 }
 
+// Returns the last second at which a delivery's concrete is workable.
+pub fn Job.workable_until(self, delivery: Delivery) -> Int {
+  delivery.mixed_at + @mixes[delivery.mix].seconds_workable(@pace_of(delivery))
+}
+
 // Why a job can't be planned. A case holds a height, or a position in one of the job's lists.
 pub type Problem =
   | flat_section(Size)

@@ -107,6 +107,11 @@ pub fn pace_at(curve: [WarmthPoint], temperature: Celsius) -> Pace? {
   claim if gets_warmer(curve) { (result is not none) == spans(curve, temperature) }
   claim if gets_warmer(curve) and result is some(pace) { is_pace_at(curve, temperature, pace) }
 
+  // No other pace meets that definition.
+  claim every pace: Pace {
+    if is_pace_at(curve, temperature, pace) { result == pace }
+  }
+
   next = try curve.find_where(point => point.temperature >= temperature)
   warmer = curve[next]
   if warmer.temperature == temperature { return warmer.pace }

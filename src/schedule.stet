@@ -1,6 +1,8 @@
 // Decides which layers each truckload becomes, and when each is placed.
 
-import ./delays { could_follow, holds_up, ready_at }
+part proofs/schedule
+
+import ./delays { could_follow, had_to_leave, holds_up, is_timely, ready_at }
 import ./form { room_below, room_grows }
 import ./job { Job, LitersPerHour }
 import ./layer { Layer, is_stacked, lowest_reached, surface }
@@ -77,6 +79,11 @@ pub type Schedule {
       or any pause in @pauses { pause.before_layer == at }
   }
 
+  // No truck is sent away if there's any second at which its next layer could be placed.
+  claim every at, leftover in @leftovers {
+    had_to_leave(@job, delays.left_behind(@layers, at), at, leftover.reason)
+  }
+
 pub fn Schedule.new(job: Job) -> Schedule {
   proved require is_valid(job)
 
@@ -86,6 +93,7 @@ pub fn Schedule.new(job: Job) -> Schedule {
   var schedule = Schedule { job, form_volume }
   for delivery in 0..job.deliveries.size {
     leftover = schedule.unload(delivery)
+    prove delays.left_behind(schedule.layers, delivery) == schedule.layers
     schedule.leftovers.push(leftover)
   }
 
@@ -99,6 +107,7 @@ fn Schedule.unload(edit self, delivery: Size) -> Leftover {
   claim @job == old @job and @leftovers == old @leftovers
   claim every each in @layers { each.delivery <= delivery }
   claim rules.placed_from(delivery, @layers) + result.volume == @job.deliveries[delivery].volume
+  claim had_to_leave(@job, @layers, delivery, result.reason)
 
   var left = @job.deliveries[delivery].volume
   while left > 0 {
@@ -151,8 +160,9 @@ fn first_depth(rise: Int, limit: Length) -> Int {
 
 // The portion is its truck's next. It isn't empty, and fits in the form and in one layer.
 spec fn Schedule.can_take(self, portion: Portion) -> Bool {
+  source = @job.deliveries.get(portion.delivery) else return false
   portion.volume == rules.even_portion(@job, @layers, portion.delivery)
-    and portion.volume > 0
+    and 0 < portion.volume <= source.volume - rules.placed_from(portion.delivery, @layers)
     and @placed + portion.volume <= @form_volume
     and @placed + portion.volume
       <= room_below(@job.sections, surface(@layers) + @job.crew.max_layer_depth)
@@ -169,23 +179,23 @@ fn Schedule.place(edit self, portion: Portion) -> Departure? {
   proved require portion.delivery == @leftovers.size and @can_take(portion)
 
   claim @job == old @job and @leftovers == old @leftovers
-  claim if result is none {
+  claim if result is some(reason) {
+    @layers == old @layers and had_to_leave(@job, @layers, portion.delivery, reason)
+  } else {
     @layers.last() is some(added)
       and @layers == old @layers + [added]
       and added.delivery == portion.delivery
       and added.volume == portion.volume
-  } else {
-    @layers == old @layers
   }
 
   source = @job.deliveries[portion.delivery]
   ready = max(source.arrives_at, @layers.last()?.ends_at else source.arrives_at)
-  workable_until = source.mixed_at + @job.mixes[source.mix].seconds_workable(@job.pace_of(source))
-  last_chance = workable_until - seconds_to_pump(portion.volume, @job.crew.pump_rate)
+  last_chance = @last_chance(portion)
   if last_chance < ready { return :too_old }
 
   var pause: Pause? = none
   if @overloaded_by(portion, ready) is some(first_tie) {
+    prove is_timely(@job, @layers, portion.delivery, @next_layer(portion, ready))
     if @overloaded_by(portion, last_chance) is some(tie) { return :would_overload(tie) }
 
     longest = Pause { before_layer: @layers.size, from: ready, until: last_chance, tie: first_tie }
@@ -193,14 +203,28 @@ fn Schedule.place(edit self, portion: Portion) -> Departure? {
   }
 
   added = @next_layer(portion, pause?.until else ready)
-  prove added.ends_at <= workable_until and added.pace == @job.pace_of(source)
-  prove (added.ends_at - source.mixed_at) * added.pace
-    <= (workable_until - source.mixed_at) * added.pace
-  prove rules.is_placed_in_time(@job, added)
+  prove is_timely(@job, @layers, portion.delivery, added)
   if pause is some(needed) { @pauses.push(needed) }
   @layers.push(added)
   @placed += portion.volume
   none
+}
+
+// Returns the last second at which the next layer can start, and still end while it's workable.
+fn Schedule.last_chance(self, portion: Portion) -> Int {
+  proved require @can_take(portion)
+
+  claim every trial: Layer {
+    if trial.delivery == portion.delivery and could_follow(@job, @layers, trial) {
+      rules.is_placed_in_time(@job, trial) == (trial.starts_at <= result)
+    }
+  } by {
+    unfold could_follow(@job, @layers, trial)
+    meets_its_deadline(@job, trial)
+  }
+
+  deadline = @job.workable_until(@job.deliveries[portion.delivery])
+  deadline - seconds_to_pump(portion.volume, @job.crew.pump_rate)
 }
 
 // Cuts a pause that's long enough down to the second. Loads only fall with waiting, so it bisects.

@@ -1,0 +1,16 @@
+// Shows that the planner's arithmetic agrees with rules.stet.
+
+part of schedule
+
+proof fn meets_its_deadline(job: Job, own: Layer) {
+  require is_valid(job), rules.keeps_its_truck(job, own), rules.sets_by_its_curves(job, own)
+
+  spec source = job.deliveries[own.delivery]
+
+  claim rules.is_placed_in_time(job, own)
+    == (source.arrives_at <= own.starts_at <= own.ends_at <= job.workable_until(source))
+
+  prove own.pace == job.pace_of(source)
+  prove job.workable_until(source)
+    == source.mixed_at + job.mixes[source.mix].seconds_workable(own.pace)
+}
