@@ -67,9 +67,36 @@ export fn Plan.peaks(self) -> [Peak] { @peaks }
 export fn Plan.leftovers(self) -> [Leftover] { @schedule.leftovers }
 
 // The room that's left in the form at the end.
-export fn Plan.unfilled(self) -> Volume { @schedule.form_volume - @schedule.placed }
+export fn Plan.unfilled(self) -> Volume {
+  claim result == rules.room_left(@schedule.job, @layers())
+
+  @schedule.form_volume - @schedule.placed
+}
+
+// This delivery's truck was sent away for a tie's sake, and no later one placed a layer.
+spec fn Plan.halts_at(self, delivery: Int) -> Bool {
+  leftover = @schedule.leftovers.get(delivery) else return false
+  leftover.reason is :would_overload(_)
+    and every each in @schedule.layers { each.delivery <= delivery }
+}
 
 export fn Plan.ending(self) -> Ending {
+  spec count = @leftovers().size
+
+  claim (result is :full) == (@unfilled() == 0)
+  claim if result is :out_of_concrete {
+    not any at in 0..count { @halts_at(at) }
+  }
+
+  // A halt names the tie that the last such truck was sent away for.
+  claim if result is :halted(tie) {
+    any at in 0..count {
+      @halts_at(at)
+        and @leftovers()[at].reason == :would_overload(tie)
+        and not any later in at + 1..count { @halts_at(later) }
+    }
+  }
+
   if @unfilled() == 0 { return :full }
 
   last_used = @layers().last()?.delivery else 0

@@ -43,6 +43,12 @@ pub spec fn take_turns(layers: [Layer]) -> Bool {
   }
 }
 
+pub spec fn follow_the_deliveries(layers: [Layer]) -> Bool {
+  every at, upper in layers {
+    every below in 0..at { layers[below].delivery <= upper.delivery }
+  }
+}
+
 pub spec fn started_by(layers: [Layer], time: Int) -> Int {
   layers.count(each => each.starts_at <= time)
 }

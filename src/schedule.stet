@@ -69,7 +69,8 @@ pub type Schedule {
 
   // No layer is placed too early or too late.
   claim every each in @layers { rules.is_placed_in_time(@job, each) }
-  claim rules.take_turns(@layers)
+  claim rules.take_turns(@layers) and rules.follow_the_deliveries(@layers)
+  claim every each in @layers { each.delivery <= @leftovers.size }
 
   // The crew never pauses for longer than a tie needs, and each wait is listed once, in order.
   claim every pause in @pauses { delays.is_needed(pause, @job, @layers) }
