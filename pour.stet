@@ -53,6 +53,15 @@ export fn Plan.layers(self) -> [Layer] {
     every level in 0..each.top { is_tied(@schedule.job.ties, level) }
   }
 
+  // Concrete pushes with its whole weight for as long as it's being pumped or vibrated.
+  claim every at, each in result {
+    every loose in each.lowest_vibrated..=at {
+      every time in each.starts_at..=each.ends_at {
+        physics.share_of(@schedule.job.mixes, result[..at + 1], loose, time) == 1000
+      }
+    }
+  }
+
   @schedule.layers
 }
 
