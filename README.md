@@ -78,7 +78,7 @@ These hold for every plan that's returned.
 - **No pause is longer than a tie needs.** Starting its layer at any second of the pause would overload the tie that it names. Every other layer starts as soon as its truck and the pump are ready.
 - **No truck is sent away needlessly.** It only takes concrete back if the form is full, if its next layer can't be finished while it's workable, or if that layer would overload the named tie at every second when it could start. That's for the deliveries' order and the split in NOTES.md, so a thinner layer might still have gone in.
 - The unfilled room is the form's volume less the layers'. A plan ends as full just when there's none, and otherwise as halted just when no layer followed a truck that was sent away for a tie.
-- Deliveries are poured in the order that they're listed.
+- Deliveries are poured in the order that they're listed. Each pause and seam is listed once, from the bottom up.
 - The vibrator loosens every layer within its reach, down to the first that has set. Concrete pushes like a liquid for as long as it's being pumped or vibrated.
 - No layer is empty or deeper than the crew's limit, and each takes as long as the pump needs for its volume.
 - No layer starts before its truck arrives or the last layer ends, and none ends after its concrete stops being workable.

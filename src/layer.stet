@@ -76,6 +76,9 @@ pub fn find_seams(layers: [Layer]) -> List<Seam> {
     layers[at].starts_at < layers[at - 1].sets_at or any seam in result { seam.upper_layer == at }
   }
 
+  // Each is listed once, from the bottom up.
+  claim every at in 1..result.size { result[at - 1].upper_layer < result[at].upper_layer }
+
   var seams = List<Seam>()
   for upper_layer in 1..layers.size {
     (set_at, covered_at) = (layers[upper_layer - 1].sets_at, layers[upper_layer].starts_at)
