@@ -66,7 +66,7 @@ A job that doesn't make sense, such as one with a band of wall that no tie holds
 A wall of 1,000 layers and 10,000 ties takes about 2 seconds and 14 MB. The time grows faster than the layers do, so 10,000 of them take over a minute.
 
 ## What's proved
-A job is refused if it breaks a condition in src/validity.stet, and never otherwise.
+A job is refused if it breaks a condition in src/validity.stet, and any other gives a plan. Planning it and reading its loads never overflow, crash or loop forever, though a large enough job could run out of memory.
 
 These hold for every plan that's returned.
 - **No tie is overloaded,** at any second during or after the pour. A load is what src/physics.stet defines from the supplied curves, and `pour_Plan_loads_at` returns exactly that.
@@ -86,7 +86,7 @@ These hold for every plan that's returned.
 ## What's only tested
 - That whole plans match a slow model that tries every second (tests/model.tests).
 - That the formula for a split gives layers of equal depth.
-- Which problem a refusal names, and that a valid job gives a plan without overflowing or looping forever.
+- Which problem a refusal names, and which tie is named when several would be overloaded.
 - The C interface, the example above and the sample planner (hosts/c/tests.c and test/hosts.sh).
 
 The ranges of numbers from C are checked on every call.

@@ -23,6 +23,8 @@ pub type Plan { schedule: Schedule, seams: List<Seam>, peaks: List<Peak> }
   }
 
 export fn Plan.new(job: Job) -> Plan fails Problem {
+  claim never panics
+  claim terminates
   claim succeeds == is_valid(job)
 
   // The claims on Schedule and find_seams are about the caller's job, and all of its deliveries.
@@ -92,6 +94,7 @@ spec fn Plan.halts_at(self, delivery: Int) -> Bool {
 export fn Plan.ending(self) -> Ending {
   spec count = @leftovers().size
 
+  claim never panics
   claim (result is :full) == (@unfilled() == 0)
   claim if result is :out_of_concrete {
     not any at in 0..count { @halts_at(at) }
@@ -120,6 +123,8 @@ export fn Plan.ending(self) -> Ending {
 export fn Plan.loads_at(self, time: Time) -> List<Newtons> {
   spec job = @schedule.job
 
+  claim never panics
+  claim terminates
   claim result.size == job.ties.size
   claim every at, tie in job.ties { result[at] == rules.load_at(job, @layers(), tie, time) }
 

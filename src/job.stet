@@ -49,11 +49,15 @@ pub data Job {
 }
 
 pub fn Job.pace_of(self, delivery: Delivery) -> Pace {
+  proved require validity.is_valid(self) and validity.is_valid_delivery(delivery, @mixes)
+
   pace_at(@mixes[delivery.mix].warmth, delivery.temperature) else panic("the job wasn't validated")
 }
 
 // Returns the last second at which a delivery's concrete is workable.
 pub fn Job.workable_until(self, delivery: Delivery) -> Int {
+  proved require validity.is_valid(self) and validity.is_valid_delivery(delivery, @mixes)
+
   delivery.mixed_at + @mixes[delivery.mix].seconds_workable(@pace_of(delivery))
 }
 

@@ -11,17 +11,34 @@ import ./mix { Mix, Share, liquid, normal_pace, share_at }
 import ./physics
 import ./units { Height, Newtons, Time, UnitWeight }
 
-// A layer as it presses at one moment. `weight_above` is on its top, in millipascals.
-type Band { bottom: Height, top: Height, unit_weight: UnitWeight, weight_above: Int, share: Share }
+// In millipascals, at the foot of the tallest form when it's full of the heaviest mix.
+const most_pressure = 100_000 * 1_000_000
+
+type Pressure = Int where 0 <= it <= most_pressure
+
+// A layer as it presses at one moment. `weight_above` is on its top.
+type Band {
+  bottom: Height,
+  top: Height,
+  unit_weight: UnitWeight,
+  weight_above: Pressure,
+  share: Share,
+}
 
 // Forces are added up exactly, and only rounded at the end. Their unit comes from a Share, the sum
 // of two pressures in millipascals, and an area in square millimeters.
 const parts_per_newton = liquid * 2 * 1000 * 1_000_000
 
+// They're stacked, and each refers only to a mix and to layers that exist.
+pub spec fn can_weigh(layers: [Layer], mixes: [Mix]) -> Bool {
+  is_stacked(layers)
+    and every at, each in layers { each.mix < mixes.size and each.lowest_vibrated <= at }
+}
+
 // Returns each tie's load at `time`, rounded up. Every layer counts in full, even if it's still
 // being pumped.
 pub fn tie_loads(ties: [Tie], mixes: [Mix], layers: [Layer], time: Time) -> List<Newtons> {
-  proved require is_stacked(layers)
+  proved require can_weigh(layers, mixes)
 
   claim result.size == ties.size
   claim every at, tie in ties { result[at] == physics.load(tie, mixes, layers, time) }
@@ -38,7 +55,7 @@ pub fn tie_loads(ties: [Tie], mixes: [Mix], layers: [Layer], time: Time) -> List
 
 // Returns the position of the first tie whose load at `time` is more than its capacity.
 pub fn first_overloaded(ties: [Tie], mixes: [Mix], layers: [Layer], time: Time) -> Size? {
-  proved require is_stacked(layers)
+  proved require can_weigh(layers, mixes)
 
   claim if result is some(at) {
     at < ties.size and physics.load(ties[at], mixes, layers, time) > ties[at].capacity
@@ -57,15 +74,18 @@ pub fn first_overloaded(ties: [Tie], mixes: [Mix], layers: [Layer], time: Time) 
 }
 
 fn bands_at(mixes: [Mix], layers: [Layer], time: Time) -> List<Band> {
+  proved require can_weigh(layers, mixes)
+
   claim result.size == layers.size and stand_for(result, mixes, layers, time)
 
   rest_starts = last_vibrations(layers)
-  var weight_above = layers.sum(each => mixes[each.mix].unit_weight * (each.top - each.bottom))
+  var weight_above = total_weight(mixes, layers)
   var bands = List<Band>()
   for at, each in layers {
     invariant weight_above == layers[at..].sum(upper => physics.weight(mixes, upper))
     invariant bands.size == at and stand_for(bands, mixes, layers, time)
 
+    proof weight_is_limited(mixes, layers[at + 1..])
     unit_weight = mixes[each.mix].unit_weight
     weight_above -= unit_weight * (each.top - each.bottom)
     age = max(0, time - rest_starts[at]) * each.pace / normal_pace
@@ -76,8 +96,26 @@ fn bands_at(mixes: [Mix], layers: [Layer], time: Time) -> List<Band> {
   bands
 }
 
+fn total_weight(mixes: [Mix], layers: [Layer]) -> Int {
+  proved require can_weigh(layers, mixes)
+
+  claim result == layers.sum(each => physics.weight(mixes, each))
+
+  var total = 0
+  for at, each in layers {
+    invariant total == layers[..at].sum(lower => physics.weight(mixes, lower))
+
+    proof weight_is_limited(mixes, layers[..at + 1])
+    total += mixes[each.mix].unit_weight * (each.top - each.bottom)
+  }
+
+  total
+}
+
 // Returns the time at which the vibrator last leaves each layer.
 fn last_vibrations(layers: [Layer]) -> List<Time> {
+  proved require every at, each in layers { each.lowest_vibrated <= at }
+
   claim result.size == layers.size
   claim every at, time in result { time == physics.last_vibrated(layers, at) }
 
@@ -101,6 +139,8 @@ fn load_on(tie: Tie, bands: [Band]) -> Newtons {
   var push: i128 = 0, at = first
   prove bands[..first].sum(band => band.exact_push(tie)) == 0
   while at < bands.size and bands[at].bottom < tie.top {
+    invariant 0 <= push <= most_push * (bands.get(at - 1)?.top else 0)
+
     push += bands[at].push_on(tie)
     at += 1
   }
@@ -113,10 +153,13 @@ fn load_on(tie: Tie, bands: [Band]) -> Newtons {
 // its mean is that of its two ends.
 fn Band.push_on(self, tie: Tie) -> i128 {
   claim result == @exact_push(tie)
+  claim 0 <= result <= most_push * max(0, @top - @bottom)
 
   (low, high) = (max(@bottom, tie.bottom), min(@top, tie.top))
   if high <= low { return 0 }
 
   at_both_ends = 2 * @weight_above + @unit_weight * (2 * @top - low - high)
+  prove 0 <= @share * (high - low) <= liquid * (@top - @bottom)
+  proof mul_monotonic(at_both_ends, 4 * most_pressure, @share * (high - low))
   i128(at_both_ends) * (@share * (high - low))
 }

@@ -169,8 +169,14 @@ spec fn Schedule.can_take(self, portion: Portion) -> Bool {
       <= room_below(@job.sections, surface(@layers) + @job.crew.max_layer_depth)
 }
 
+// Started at `time`, it would end before the clock runs out.
+spec fn Schedule.can_time(self, portion: Portion, time: Time) -> Bool {
+  time + rules.pumping_time(portion.volume, @job.crew.pump_rate) <= 1_000_000_000_000
+}
+
 spec fn Schedule.is_safe(self, portion: Portion, time: Time) -> Bool {
   @can_take(portion)
+    and @can_time(portion, time)
     and @next_layer(portion, time) returns _
     and rules.ties_hold(@job, @layers + [@next_layer(portion, time)], time)
 }
@@ -230,7 +236,7 @@ fn Schedule.last_chance(self, portion: Portion) -> Int {
 
 // Cuts a pause that's long enough down to the second. Loads only fall with waiting, so it bisects.
 fn Schedule.shortened(self, portion: Portion, longest: Pause) -> Pause {
-  proved require @can_take(portion)
+  proved require @can_take(portion) and @can_time(portion, longest.until)
   proved require ready_at(@job, @layers, portion.delivery) <= longest.from < longest.until
   proved require holds_up(@job, @layers, portion.delivery, longest.tie, longest.from + 1)
 
@@ -256,7 +262,8 @@ fn Schedule.shortened(self, portion: Portion, longest: Pause) -> Pause {
 
 // Returns a tie that would be overloaded if the next layer were started at `time`.
 fn Schedule.overloaded_by(self, portion: Portion, time: Time) -> Size? {
-  proved require @can_take(portion) and time >= ready_at(@job, @layers, portion.delivery)
+  proved require @can_take(portion) and @can_time(portion, time)
+  proved require time >= ready_at(@job, @layers, portion.delivery)
 
   claim (result is none) == @is_safe(portion, time)
   claim if result is some(tie) { holds_up(@job, @layers, portion.delivery, tie, time + 1) } by {
@@ -269,7 +276,7 @@ fn Schedule.overloaded_by(self, portion: Portion, time: Time) -> Size? {
 }
 
 fn Schedule.next_layer(self, portion: Portion, starts_at: Time) -> Layer {
-  proved require @can_take(portion)
+  proved require @can_take(portion) and @can_time(portion, starts_at)
 
   claim result.bottom <= result.top by { room_grows(@job.sections, result.top, result.bottom - 1) }
   claim rules.sets_by_its_curves(@job, result)

@@ -37,3 +37,16 @@ proof fn same_load(tie: Tie, bands: [Band], mixes: [Mix], layers: [Layer], time:
     band.exact_push(tie) == physics.push(tie, mixes, layers, at, time)
   }
 }
+
+// No millimeter of a band pushes harder than this, which keeps the sums from overflowing.
+const most_push = 4 * most_pressure * liquid
+
+proof fn weight_is_limited(mixes: [Mix], layers: [Layer]) {
+  require is_stacked(layers)
+
+  claim 0
+    <= layers.sum(each => physics.weight(mixes, each))
+    <= 100_000 * (layers.last()?.top else 0)
+
+  if layers.size > 0 { weight_is_limited(mixes, layers[..layers.size - 1]) }
+}
