@@ -136,7 +136,6 @@ fn unbroken_height(bands: [(Height, Height)]) -> Height {
     reached = max(reached, top)
   }
 
-  prove not cover(sorted, reached)
   reached
 }
 

@@ -36,15 +36,9 @@ pub fn find_peaks(planned: Schedule) -> List<Peak> {
   layers = planned.layers
   var peaks = List.filled(ties.size, Peak { load: 0, layer: none })
   for at, newest in layers {
-    invariant peaks.size == ties.size
     invariant every i, peak in peaks { is_peak_of_starts(peak, planned, ties[i], at) }
 
     for tie, load in tie_loads(ties, planned.job.mixes, layers[..at + 1], newest.starts_at) {
-      invariant peaks.size == ties.size
-      invariant every i, peak in peaks {
-        is_peak_of_starts(peak, planned, ties[i], if i < tie { at + 1 } else { at })
-      }
-
       if load > peaks[tie].load { peaks[tie] = Peak { load, layer: at } }
     }
   }

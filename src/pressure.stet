@@ -159,7 +159,6 @@ fn Band.push_on(self, tie: Tie) -> i128 {
   if high <= low { return 0 }
 
   at_both_ends = 2 * @weight_above + @unit_weight * (2 * @top - low - high)
-  prove 0 <= @share * (high - low) <= liquid * (@top - @bottom)
   proof mul_monotonic(at_both_ends, 4 * most_pressure, @share * (high - low))
   i128(at_both_ends) * (@share * (high - low))
 }

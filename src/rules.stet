@@ -58,11 +58,6 @@ pub proof fn start_in_order(layers: [Layer], time: Int) {
   require take_turns(layers), every each in layers { each.starts_at <= each.ends_at }
 
   claim every at, each in layers { (each.starts_at <= time) == (at < started_by(layers, time)) }
-
-  started = layers.find_where(each => each.starts_at > time) else layers.size
-  prove layers[..started].count(each => each.starts_at <= time) == started
-  prove layers[started..].count(each => each.starts_at <= time) == 0
-  prove started_by(layers, time) == started
 }
 
 // A tie's load at any second of a pour.

@@ -226,7 +226,6 @@ fn Schedule.last_chance(self, portion: Portion) -> Int {
       rules.is_placed_in_time(@job, trial) == (trial.starts_at <= result)
     }
   } by {
-    unfold could_follow(@job, @layers, trial)
     meets_its_deadline(@job, trial)
   }
 
@@ -247,6 +246,7 @@ fn Schedule.shortened(self, portion: Portion, longest: Pause) -> Pause {
 
   var pause = longest, too_soon = longest.from
   while pause.until - too_soon > 1 {
+    // The named tie rules out every second up to `too_soon`, and not just those that were tried.
     invariant holds_up(@job, @layers, portion.delivery, pause.tie, too_soon + 1)
 
     middle = too_soon + (pause.until - too_soon) / 2
@@ -278,11 +278,9 @@ fn Schedule.overloaded_by(self, portion: Portion, time: Time) -> Size? {
 fn Schedule.next_layer(self, portion: Portion, starts_at: Time) -> Layer {
   proved require @can_take(portion) and @can_time(portion, starts_at)
 
-  claim result.bottom <= result.top by { room_grows(@job.sections, result.top, result.bottom - 1) }
+  claim result.bottom <= result.top
   claim rules.sets_by_its_curves(@job, result)
-  claim rules.suits_the_crew(@job, result) by {
-    room_grows(@job.sections, result.bottom + @job.crew.max_layer_depth, result.top - 1)
-  }
+  claim rules.suits_the_crew(@job, result)
 
   claim if starts_at >= ready_at(@job, @layers, portion.delivery) {
     could_follow(@job, @layers, result)

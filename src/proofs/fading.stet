@@ -13,9 +13,6 @@ pub proof fn load_fades(tie: Tie, mixes: [Mix], layers: [Layer], early: Int, lat
     share_fades(mixes, layers, at, early, late)
     never_pulls(tie, mixes, layers, at)
   }
-
-  prove range_list(0, layers.size).sum(at => push(tie, mixes, layers, at, late))
-    <= range_list(0, layers.size).sum(at => push(tie, mixes, layers, at, early))
 }
 
 proof fn share_fades(mixes: [Mix], layers: [Layer], at: Int, early: Int, late: Int) {

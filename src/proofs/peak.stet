@@ -33,9 +33,6 @@ proof fn peaks_come_at_starts(peak: Peak, planned: Schedule, tie: Tie) {
     prove rules.started_by(planned.layers, start) == first + 1
     prove every time: Time {
       time >= start or load_at(planned.job, planned.layers, tie, time) < peak.load
-    } by {
-      rules.start_in_order(planned.layers, time)
-      last_start_bounds_load(planned, tie, time)
     }
   }
 }

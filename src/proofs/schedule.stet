@@ -9,8 +9,4 @@ proof fn meets_its_deadline(job: Job, own: Layer) {
 
   claim rules.is_placed_in_time(job, own)
     == (source.arrives_at <= own.starts_at <= own.ends_at <= job.workable_until(source))
-
-  prove own.pace == job.pace_of(source)
-  prove job.workable_until(source)
-    == source.mixed_at + job.mixes[source.mix].seconds_workable(own.pace)
 }

@@ -25,9 +25,6 @@ pub proof fn waiting_helps(tie: Tie, mixes: [Mix], below: [Layer], early: Layer,
     same_push(tie, mixes, below, early, late, at)
     never_pulls(tie, mixes, later, at)
   }
-
-  prove range_list(0, later.size).sum(at => push(tie, mixes, later, at, late.starts_at))
-    <= range_list(0, sooner.size).sum(at => push(tie, mixes, sooner, at, early.starts_at))
 }
 
 proof fn waiting_stiffens(mixes: [Mix], below: [Layer], early: Layer, late: Layer, at: Int) {
@@ -35,10 +32,6 @@ proof fn waiting_stiffens(mixes: [Mix], below: [Layer], early: Layer, late: Laye
 
   claim share_of(mixes, below + [late], at, late.starts_at)
     <= share_of(mixes, below + [early], at, early.starts_at)
-
-  prove (below + [early])[..below.size] == below and (below + [late])[..below.size] == below
-  prove max(0, early.starts_at - last_vibrated(below + [early], at))
-    <= max(0, late.starts_at - last_vibrated(below + [late], at))
 }
 
 proof fn same_push(tie: Tie, mixes: [Mix], below: [Layer], early: Layer, late: Layer, at: Int) {
@@ -47,6 +40,4 @@ proof fn same_push(tie: Tie, mixes: [Mix], below: [Layer], early: Layer, late: L
   claim liquid_push(tie, mixes, below + [late], at) == liquid_push(tie, mixes, below + [early], at)
 
   prove weight(mixes, early) == weight(mixes, late)
-  prove (below + [early])[at + 1..].sum(each => weight(mixes, each))
-    == (below + [late])[at + 1..].sum(each => weight(mixes, each))
 }
