@@ -72,7 +72,14 @@ export fn Plan.pauses(self) -> [Pause] { @schedule.pauses }
 export fn Plan.seams(self) -> [Seam] { @seams }
 
 // There's one for each tie.
-export fn Plan.peaks(self) -> [Peak] { @peaks }
+export fn Plan.peaks(self) -> [Peak] {
+  claim result.size == @schedule.job.ties.size
+  claim every at, tie in @schedule.job.ties { result[at].load <= tie.capacity } by {
+    peak.is_within_capacity(result[at], @schedule, tie)
+  }
+
+  @peaks
+}
 
 // There's one for each delivery.
 export fn Plan.leftovers(self) -> [Leftover] { @schedule.leftovers }

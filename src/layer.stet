@@ -39,14 +39,14 @@ pub fn surface(layers: [Layer]) -> Height { layers.last()?.top else 0 }
 // Returns the position of the lowest layer that's loosened when a new one is started on top of
 // these at `time`. That's the new layer's own position if the vibrator gets into none of them.
 pub fn lowest_reached(layers: [Layer], reach: Int, time: Time) -> Size {
+  spec level = layers.last()?.top else 0
+
   // It goes down until it runs out of reach, or meets a layer that has set.
   claim result <= layers.size
-  claim every layer in layers[result..] {
-    surface(layers) - layer.top < reach and time < layer.sets_at
-  }
+  claim every layer in layers[result..] { level - layer.top < reach and time < layer.sets_at }
 
   claim if layers.get(result - 1) is some(layer) {
-    surface(layers) - layer.top >= reach or time >= layer.sets_at
+    level - layer.top >= reach or time >= layer.sets_at
   }
 
   top = surface(layers)

@@ -47,3 +47,13 @@ proof fn last_start_bounds_load(planned: Schedule, tie: Tie, time: Time) {
     physics.load_fades(tie, planned.job.mixes, in_form, newest.starts_at, time)
   }
 }
+
+pub proof fn is_within_capacity(peak: Peak, planned: Schedule, tie: Tie) {
+  require planned.job.ties.has(tie), is_peak(peak, planned.job, planned.layers, tie)
+
+  claim peak.load <= tie.capacity
+
+  if peak.layer is some(first) {
+    last_start_bounds_load(planned, tie, planned.layers[first].starts_at)
+  }
+}
