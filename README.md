@@ -66,7 +66,7 @@ A job that doesn't make sense, such as one with a band of wall that no tie holds
 A wall of 1,000 layers and 10,000 ties takes about 2 seconds and 14 MB. The time grows faster than the layers do, so 10,000 of them take over a minute.
 
 ## What's proved
-A job is refused if it breaks a condition in src/validity.stet, and any other gives a plan. Planning it and reading its loads never overflow, crash or loop forever, though a large enough job could run out of memory.
+A job is refused if it breaks a condition in src/validity.stet, and any other gives a plan. Neither planning it nor reading its loads can overflow, crash or loop forever, though a large enough job could run out of memory.
 
 These hold for every plan that's returned.
 - **No tie is overloaded,** at any second during or after the pour. A load is what src/physics.stet defines from the supplied curves, and `pour_Plan_loads_at` returns exactly that.
@@ -77,7 +77,7 @@ These hold for every plan that's returned.
 - **A seam is flagged wherever the lower layer had set when the next was started, and nowhere else.**
 - **No pause is longer than a tie needs.** Starting its layer at any second of the pause would overload the tie that it names. Every other layer starts as soon as its truck and the pump are ready.
 - **No truck is sent away needlessly.** It only takes concrete back if the form is full, if its next layer can't be finished while it's workable, or if that layer would overload the named tie at every second when it could start. That's for the deliveries' order and the split in NOTES.md, so a thinner layer might still have gone in.
-- The unfilled room is the form's volume less the layers'. A plan ends as full just when there's none, and otherwise as halted just when no layer followed a truck that was sent away for a tie.
+- The unfilled room is the form's volume less the layers'. A plan ends as full just when there's none, and otherwise as halted just when some truck was sent away for a tie, and no later one placed a layer.
 - Deliveries are poured in the order that they're listed. Each pause and seam is listed once, from the bottom up.
 - The vibrator loosens every layer within its reach, down to the first that has set. Concrete pushes like a liquid for as long as it's being pumped or vibrated.
 - No layer is empty or deeper than the crew's limit, and each takes as long as the pump needs for its volume.
@@ -85,7 +85,7 @@ These hold for every plan that's returned.
 
 ## What's only tested
 - That whole plans match a slow model that tries every second (tests/model.tests).
-- That the formula for a split gives layers of equal depth.
+- That a truckload goes into the fewest layers, of equal depth. The proofs only show that each layer follows the formula in src/rules.stet.
 - Which problem a refusal names, and which tie is named when several would be overloaded.
 - The C interface, the example above and the sample planner (hosts/c/tests.c and test/hosts.sh).
 

@@ -23,6 +23,19 @@ test "a halt stands until a later truck places a layer" {
   expect Plan(plain_job(12_500, [first, truckload(2, 1000, 9 * hour)])).ending() == :out_of_concrete
 }
 
+test "a pause that leaves the rest of a truckload too old isn't a halt" {
+  delivery = Delivery { ..truckload(1, 3000, 0), arrives_at: 2 * hour }
+  plan = Plan(plain_job(30_000, [delivery]))
+  expect plan.pauses().size == 1 and plan.ending() == :out_of_concrete
+  expect plan.leftovers() == [Leftover { volume: 1000 * liter, reason: :too_old }]
+}
+
+test "the smallest layer takes a second to pump, even if it adds no height" {
+  drop = Delivery { ..truckload(1, 0, 0), volume: 1 }
+  plan = Plan(plain_job(90_000, [drop, drop]))
+  expect plan.layers().map(each => (each.top, each.ends_at)) == [(1, 1), (1, 2)]
+}
+
 test "a load jumps as each layer starts, and fades afterward" {
   plan = Plan(plain_job(90_000, [truckload(1, 2000, 0)]))
   for (time, load) in [
