@@ -102,6 +102,19 @@ static void a_weak_tie_halts_the_pour(void) {
   pour_drop_Plan(&plan);
 }
 
+// The delivery book keeps its liters in an int, as a caller's is likely to.
+static void a_full_truckload_given_in_liters_is_all_accounted_for(void) {
+  volatile int liters = 6000;
+  pour_Job job = small_job();
+  job.deliveries.size = 1;
+  job.deliveries.data[0].volume = liters * pour_liter;
+
+  pour_Plan plan = plan_of(&job);
+  assert(pour_Plan_ending(&plan).kind == pour_Ending_full);
+  assert(pour_Plan_leftovers(&plan).data[0].volume == INT64_C(3000000000));
+  pour_drop_Plan(&plan);
+}
+
 static void a_bad_job_is_refused_with_a_reason(void) {
   pour_Job job = small_job();
   job.ties.size = 1;
@@ -157,6 +170,7 @@ int main(void) {
   a_plan_has_its_layers_pauses_seams_and_leftovers();
   a_plan_is_unaffected_by_later_changes_to_its_job();
   a_weak_tie_halts_the_pour();
+  a_full_truckload_given_in_liters_is_all_accounted_for();
   a_bad_job_is_refused_with_a_reason();
   a_number_out_of_range_stops_just_the_call();
   a_huge_wall_is_filled_within_its_ties();
