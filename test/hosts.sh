@@ -3,6 +3,14 @@
 set -e
 
 stet build --lib c pour.stet -o dist/c
+
+# Quantities are 64 bits wide, but C makes a small constant an int, and arithmetic on that overflows
+# without a warning. So any constant that the library exports has to be as wide as they are.
+for name in $(sed -n 's/^export const \([a-z0-9_]*\).*/pour_\1/p' pour.stet src/*.stet); do
+  echo "_Static_assert(sizeof $name >= sizeof(int64_t), \"$name is too narrow\");" |
+    cc -fsyntax-only -include dist/c/pour.h -x c -
+done
+
 sed -n '/^```c$/,/^```$/p' README.md | grep -v '^```' > dist/example.c
 for source in hosts/c/tests.c hosts/c/planner.c dist/example.c; do
   program=dist/$(basename "$source" .c)
