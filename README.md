@@ -11,7 +11,7 @@ Its answers are only as good as the curves, and don't replace a formwork design.
     dist/planner 32    # at 32 °C it needs none, but a late truck leaves a seam
 
 ## Call it
-This builds in the same way. Lengths are in millimeters, volumes in cubic millimeters, loads in newtons and times in seconds. dist/c/pour.h describes the types, and gives each field's range.
+This builds in the same way. Lengths are in millimeters, volumes in cubic millimeters, loads in newtons and times in seconds. A truckload of cubic millimeters overflows an `int`, so convert it with `pour_from_liters`. dist/c/pour.h describes the types, and gives each field's range.
 
 ```c
 #include "pour.h"
@@ -28,7 +28,7 @@ int main(void) {
   pour_WarmthPoint mild = {.temperature = 20, .pace = 1000};
   pour_Mix mix = {.unit_weight = 25000, .stiffening = ONE(stiff), .warmth = ONE(mild),
                   .workable_for = 90 * 60, .sets_after = 4 * 3600};
-  pour_Delivery delivery = {.truck = 7, .mix = 0, .volume = INT64_C(2000) * pour_liter,
+  pour_Delivery delivery = {.truck = 7, .mix = 0, .volume = pour_from_liters(2000),
                             .temperature = 20, .mixed_at = 0, .arrives_at = 20 * 60};
 
   pour_Job job = {.sections = ONE(wall), .ties = ONE(tie), .mixes = ONE(mix),

@@ -11,7 +11,13 @@ pub type Length = Int where 1 <= it <= 1_000_000
 pub type Volume = Int where it >= 0
 
 // The Volume of a liter.
-export const liter = 1_000_000
+pub const liter = 1_000_000
+
+// A negative count is let through, so that the call which is given the volume is the one to stop.
+pub type Liters = Int where -1_000_000_000_000 <= it <= 1_000_000_000_000
+
+// Converts liters to cubic millimeters, in 64 bits. In a C int, 2,148 liters would overflow.
+export fn from_liters(liters: Liters) -> Int { liters * liter }
 
 // Seconds on the caller's clock, which may be Unix time or count from the start of the day.
 pub type Time = Int where -1_000_000_000_000 <= it <= 1_000_000_000_000

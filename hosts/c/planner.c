@@ -15,7 +15,7 @@ static void print_time(int64_t time) {
   printf("%02d:%02d:%02d", (int)(time / hour), (int)(time / minute % 60), (int)(time % 60));
 }
 
-static double cubic_meters(int64_t volume) { return volume / (1000.0 * pour_liter); }
+static double cubic_meters(int64_t volume) { return (double)volume / pour_from_liters(1000); }
 
 static void print_timeline(const pour_Plan *plan) {
   pour_LayerSlice layers = pour_Plan_layers(plan);
@@ -153,7 +153,7 @@ static int plan_wall(int64_t temperature) {
     deliveries[at] = (pour_Delivery){
         .truck = 41 + at % 4,
         .mix = 0,
-        .volume = INT64_C(8000) * pour_liter,
+        .volume = pour_from_liters(8000),
         .temperature = temperature,
         .mixed_at = arrival - drive,
         .arrives_at = arrival,

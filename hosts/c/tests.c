@@ -6,7 +6,8 @@
 #include <assert.h>
 #include <string.h>
 
-enum { hour = 3600, cubic_meter = 1000 * pour_liter };
+enum { hour = 3600 };
+static const int64_t cubic_meter = 1000000000;
 
 // It stiffens steadily until it sets at 4 hours.
 static pour_StiffeningPoint stiff = {.age = 4 * hour, .share = 0};
@@ -107,11 +108,11 @@ static void a_full_truckload_given_in_liters_is_all_accounted_for(void) {
   volatile int liters = 6000;
   pour_Job job = small_job();
   job.deliveries.size = 1;
-  job.deliveries.data[0].volume = liters * pour_liter;
+  job.deliveries.data[0].volume = pour_from_liters(liters);
 
   pour_Plan plan = plan_of(&job);
   assert(pour_Plan_ending(&plan).kind == pour_Ending_full);
-  assert(pour_Plan_leftovers(&plan).data[0].volume == INT64_C(3000000000));
+  assert(pour_Plan_leftovers(&plan).data[0].volume == 3 * cubic_meter);
   pour_drop_Plan(&plan);
 }
 
@@ -134,6 +135,9 @@ static void a_number_out_of_range_stops_just_the_call(void) {
   job.deliveries.data[0].volume = -1;
   assert(pour_TRY(NULL, pour_Plan_new(&job)) != pour_RETURNED);
   assert(strstr(pour_stopped(), "Volume") != NULL);
+
+  job.deliveries.data[0].volume = pour_from_liters(-1);
+  assert(pour_TRY(NULL, pour_Plan_new(&job)) != pour_RETURNED);
 }
 
 // A wall 100 m tall, 100 m long and a meter thick, with a tie for each square meter.
