@@ -12,6 +12,7 @@ import ./src/validity { is_tied, is_valid }
 
 pub type Ending =
   | full
+  // There's no more workable concrete. The leftovers say how much went back, and why.
   | out_of_concrete
   // The next layer would have overloaded this tie.
   | halted(Size)

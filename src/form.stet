@@ -3,6 +3,7 @@
 import ./units { Height, Length, Volume }
 
 // A box-shaped part of the form. Sections may be stacked or side by side, and fill to one level.
+// One that ends below the top of the form has to be closed there, by another section or a lid.
 pub data Section { bottom: Height, top: Height, length: Length, thickness: Length }
 
 // The volume that the form holds when it's filled to `level`.
