@@ -10,6 +10,8 @@ Its answers are only as good as the curves, and don't replace a formwork design.
     dist/planner 3     # concrete at 3 °C needs six pauses
     dist/planner 32    # at 32 °C it needs none, but a late truck leaves a seam
 
+To ship it, write `stet release` for `stet build`. That proves the claims first, and until then the header lists them as not proved.
+
 ## Call it
 This builds in the same way. Lengths are in millimeters, volumes in cubic millimeters, loads in newtons and times in seconds. A truckload of cubic millimeters overflows an `int`, so convert it with `pour_from_liters`. dist/c/pour.h describes the types, and gives each field's range.
 
@@ -50,7 +52,7 @@ int main(void) {
 
 | Call | It returns |
 |-|-|
-| `pour_Plan_ending` | Whether the form is full, the concrete ran out, or a tie halted the pour |
+| `pour_Plan_ending` | Whether the form is full, the concrete ran out or got too old, or a tie halted the pour |
 | `pour_Plan_layers` | Each layer's truck, mixing time, volume, heights and times |
 | `pour_Plan_pauses` | Each wait, and the tie that needs it |
 | `pour_Plan_seams` | Each joint whose lower layer had already set |
@@ -66,27 +68,29 @@ A job that doesn't make sense, such as one with a band of wall that no tie holds
 A wall of 1,000 layers and 10,000 ties takes about 2 seconds and 14 MB. The time grows faster than the layers do, so 10,000 of them take over a minute.
 
 ## What's proved
-A job is refused if it breaks a condition in src/validity.stet, and any other gives a plan. Neither planning it nor reading its loads can overflow, crash or loop forever, though a large enough job could run out of memory.
+A job whose numbers are in range is refused if it breaks a condition in src/validity.stet, and otherwise gives a plan. Neither planning it nor reading its loads can overflow, crash or loop forever, though a large enough job could run out of memory.
 
 These hold for every plan that's returned.
 - **No tie is overloaded,** at any second during or after the pour. A load is what src/physics.stet defines from the supplied curves, and `pour_Plan_loads_at` returns exactly that.
 - **A peak is the greatest load that its tie takes at any second,** and its layer is the one whose start first brings that load.
 - **No concrete lies at a height that no tie holds.** Whether the ties also cover the wall's length isn't checked.
 - **Every layer keeps its truck and its mixing time.** It ages and sets at the pace that the warmth curve gives for its truck's temperature.
-- **Volumes add up exactly.** Each delivery equals its layers plus its leftover, each layer's top is where the concrete so far comes up to, and the form never overflows.
-- **A seam is flagged wherever the lower layer had set when the next was started, and nowhere else.**
+- **Volumes add up exactly.** Each delivery equals its layers plus its leftover, each layer's top is where the concrete so far comes up to, and the layers never add up to more than the form holds.
+- **A seam is flagged wherever the lower layer had set when the next was started, and nowhere else.** Even the thinnest layer counts as covering the one below.
 - **No pause is longer than a tie needs.** Starting its layer at any second of the pause would overload the tie that it names. Every other layer starts as soon as its truck and the pump are ready.
-- **No truck is sent away needlessly.** It only takes concrete back if the form is full, if its next layer can't be finished while it's workable, or if that layer would overload the named tie at every second when it could start. That's for the deliveries' order and the split in NOTES.md, so a thinner layer might still have gone in.
+- **A truck is only sent away if its next layer can't go in.** Either the form is full, or that layer can't be finished while it's workable, or it would overload the named tie at every second when it could start.
 - The unfilled room is the form's volume less the layers'. A plan ends as full just when there's none, and otherwise as halted just when some truck was sent away for a tie, and no later one placed a layer.
 - Deliveries are poured in the order that they're listed. Each pause and seam is listed once, from the bottom up.
 - The vibrator loosens every layer within its reach, down to the first that has set. Concrete pushes like a liquid for as long as it's being pumped or vibrated.
 - No layer is empty or deeper than the crew's limit, and each takes as long as the pump needs for its volume.
 - No layer starts before its truck arrives or the last layer ends, and none ends after its concrete stops being workable.
 
+Pauses and halts are judged one layer at a time, so the plan isn't proved to be the best one. Thinner layers, another order of trucks or a later start for an earlier layer might avoid them.
+
 ## What's only tested
 - That whole plans match a slow model that tries every second (tests/model.tests).
 - That a truckload goes into the fewest layers, of equal depth. The proofs only show that each layer follows the formula in src/rules.stet.
 - Which problem a refusal names, and which tie is named when several would be overloaded.
-- The C interface, the example above and the sample planner (hosts/c/tests.c and test/hosts.sh).
+- The C interface, `pour_from_liters`, the example above and the sample planner (hosts/c/tests.c and test/hosts.sh).
 
 The ranges of numbers from C are checked on every call.
