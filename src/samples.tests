@@ -50,6 +50,23 @@ pub fn plain_job(capacity: Newtons, deliveries: [Delivery]) -> Job {
   }
 }
 
+// The lower half of that wall, with a vibrator that goes 150 mm into the layer below. Its mix stops
+// pushing after an hour's rest, is workable for 90 minutes, and sets at 4 hours.
+pub fn low_job(capacity: Newtons, deliveries: [Delivery]) -> Job {
+  var job = plain_job(capacity, deliveries)
+  job.sections[0].top = 2000
+  job.ties.truncate(2)
+  job.crew.vibrator_reach = 150
+  job.mixes[0] = Mix {
+    ..plain_mix,
+    stiffening: [StiffeningPoint { age: hour, share: 0 }],
+    warmth: [WarmthPoint { temperature: 20, pace: 1000 }],
+    workable_for: 5400,
+  }
+
+  job
+}
+
 // Layers of the plain mix, each a meter deep, and mixed and placed in an instant at its time.
 pub fn plain_layers(times: [Int]) -> List<Layer> {
   List.filled_by(times.size, at => Layer {
