@@ -56,6 +56,14 @@ export fn Plan.layers(self) -> [Layer] {
     every level in 0..each.top { is_tied(@schedule.job.ties, level) }
   }
 
+  // Nothing but distance keeps the vibrator out of a layer.
+  claim every at, each in result {
+    each.lowest_vibrated <= at and every below in 0..at {
+      (below >= each.lowest_vibrated)
+        == (each.bottom - result[below].top < @schedule.job.crew.vibrator_reach)
+    }
+  }
+
   // Concrete pushes with its whole weight for as long as it's being pumped or vibrated.
   claim every at, each in result {
     every loose in each.lowest_vibrated..=at {

@@ -5,6 +5,7 @@ import random
 import ../pour { Ending, Plan }
 import ../src/form { Section }
 import ../src/job { Crew, Delivery, Job, Tie }
+import ../src/layer { Layer }
 import ../src/mix { Mix, StiffeningPoint, WarmthPoint }
 import ../src/peak { Peak }
 import ../src/schedule { Departure, Leftover, Pause }
@@ -246,6 +247,24 @@ test "loads at every second and their peaks match the model's, within capacity" 
 
   expect plan.peaks() == peaks
   for tie, peak in peaks { expect peak.load <= job.ties[tie].capacity }
+}
+
+fn apart_from_sets(plan: Plan) -> List<Layer> {
+  plan.layers().map(layer => Layer { ..layer, sets_at: 0 })
+}
+
+test "setting times change no load, pause or halt" (seed: u64, delays: [u8; 2]) {
+  var job = random_job(seed)
+  plan = Plan(job)
+  for at, delay in delays {
+    job.mixes[at].sets_after = job.mixes[at].workable_for + 1 + delay
+  }
+
+  other = Plan(job)
+  expect apart_from_sets(other) == apart_from_sets(plan)
+  expect other.pauses() == plan.pauses() and other.leftovers() == plan.leftovers()
+  expect other.ending() == plan.ending() and other.peaks() == plan.peaks()
+  for now in -70..400 { expect other.loads_at(now) == plan.loads_at(now) }
 }
 
 test "a truckload that's all used goes into the fewest layers, of equal depth" (seed: u64) {
