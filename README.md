@@ -1,7 +1,8 @@
 # pour
 A library that plans the pour of a tall concrete wall, for a planning program in C. You give it the wall's sections, its ties, each mix's setting curves and the deliveries. It places each truckload in layers, as early as the ties allow, and returns the tie loads, the pauses, and the seams where a layer set before it was covered.
 
-Its answers are only as good as the curves, and don't replace a formwork design. NOTES.md lists what the model assumes.
+Its answers are only as good as the curves, and don't replace a formwork design. NOTES.md lists what the model assumes. It has these limits:
+- The vibrator counts as loosening every layer within its reach, even one that has set. So loads are overstated where the layer below is really hard, as on a second day's pour.
 
 ## Build it and try it
 
@@ -81,7 +82,7 @@ These hold for every plan that's returned.
 - **A truck is only sent away if its next layer can't go in.** Either the form is full, or that layer can't be finished while it's workable, or it would overload the named tie at every second when it could start.
 - The unfilled room is the form's volume less the layers'. A plan ends as full just when there's none, and otherwise as halted just when some truck was sent away for a tie, and no later one placed a layer.
 - Deliveries are poured in the order that they're listed. Each pause and seam is listed once, from the bottom up.
-- The vibrator loosens every layer within its reach, down to the first that has set. Concrete pushes like a liquid for as long as it's being pumped or vibrated.
+- **The vibrator loosens every layer within its reach, whether or not it has set,** and no other. Concrete pushes like a liquid for as long as it's being pumped or vibrated.
 - No layer is empty or deeper than the crew's limit, and each takes as long as the pump needs for its volume.
 - No layer starts before its truck arrives or the last layer ends, and none ends after its concrete stops being workable.
 
@@ -89,6 +90,7 @@ Pauses and halts are judged one layer at a time, so the plan isn't proved to be 
 
 ## What's only tested
 - That whole plans match a slow model that tries every second (tests/model.tests).
+- That other setting times give the same loads, pauses and halts. No claim compares two plans.
 - That a truckload goes into the fewest layers, of equal depth. The proofs only show that each layer follows the formula in src/rules.stet.
 - Which problem a refusal names, and which tie is named when several would be overloaded.
 - The C interface, `pour_from_liters`, the example above and the sample planner (hosts/c/tests.c and test/hosts.sh).

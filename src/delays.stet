@@ -30,7 +30,7 @@ pub spec fn could_follow(job: Job, below: [Layer], own: Layer) -> Bool {
     and own.bottom == (below.last()?.top else 0)
     and own.top == lowest_level_for(job.sections, rules.total_volume(below) + own.volume)
     and own.starts_at >= ready_at(job, below, own.delivery)
-    and own.lowest_vibrated == lowest_reached(below, job.crew.vibrator_reach, own.starts_at)
+    and own.lowest_vibrated == lowest_reached(below, job.crew.vibrator_reach)
 }
 
 pub spec fn overloads(job: Job, below: [Layer], own: Layer, at: Int) -> Bool {

@@ -33,7 +33,8 @@ pub data Crew {
   max_layer_depth: Length,
   // In liters per hour.
   pump_rate: LitersPerHour,
-  // How far the vibrator goes below the new layer. At 0, it stays in that layer.
+  // How far the vibrator goes below the new layer. At 0, it stays in that layer. It counts as
+  // loosening every layer that it reaches, even one that has set.
   vibrator_reach: Reach,
 }
 

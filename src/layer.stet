@@ -37,28 +37,19 @@ pub spec fn is_stacked(layers: [Layer]) -> Bool {
 pub fn surface(layers: [Layer]) -> Height { layers.last()?.top else 0 }
 
 // Returns the position of the lowest layer that's loosened when a new one is started on top of
-// these at `time`. That's the new layer's own position if the vibrator gets into none of them.
-pub fn lowest_reached(layers: [Layer], reach: Int, time: Time) -> Size {
+// these. That's the new layer's own position if the vibrator gets into none of them. A layer that
+// has set counts too, since nobody knows a setting time closely enough to trust a tie to it.
+pub fn lowest_reached(layers: [Layer], reach: Int) -> Size {
   spec level = layers.last()?.top else 0
 
-  // It goes down until it runs out of reach, or meets a layer that has set.
+  // It goes down until it runs out of reach.
   claim result <= layers.size
-  claim every layer in layers[result..] { level - layer.top < reach and time < layer.sets_at }
-
-  claim if layers.get(result - 1) is some(layer) {
-    level - layer.top >= reach or time >= layer.sets_at
-  }
+  claim every layer in layers[result..] { level - layer.top < reach }
+  claim if layers.get(result - 1) is some(layer) { level - layer.top >= reach }
 
   top = surface(layers)
-  untouched = layers.find_last_where(layer => top - layer.top >= reach or layer.sets_at <= time)
+  untouched = layers.find_last_where(layer => top - layer.top >= reach)
   if untouched is some(at) { at + 1 } else { 0 }
-}
-
-// Layers set as time passes, so the vibrator never gets deeper for waiting.
-pub proof fn reach_shrinks(layers: [Layer], reach: Int, early: Time, late: Time) {
-  require early <= late
-
-  claim lowest_reached(layers, reach, early) <= lowest_reached(layers, reach, late)
 }
 
 pub fn find_seams(layers: [Layer]) -> List<Seam> {

@@ -2,17 +2,16 @@ import ./samples { hour, plain_layers }
 
 test "a vibrator loosens each layer that it gets into" {
   for (reach, lowest) in [(0, 3), (1, 2), (1000, 2), (1001, 1), (9000, 0)] {
-    expect lowest_reached(plain_layers([0, 0, 0]), reach, hour) == lowest
+    expect lowest_reached(plain_layers([0, 0, 0]), reach) == lowest
   }
 
-  expect lowest_reached([], 500, hour) == 0
+  expect lowest_reached([], 500) == 0
 }
 
-test "a layer that has set shields the fresh one beneath it" {
+test "a layer that has set doesn't shield the fresh one beneath it" {
   var layers = plain_layers([0, 0, 0])
-  layers[1].sets_at = hour
-  expect lowest_reached(layers, 9000, hour - 1) == 0
-  expect lowest_reached(layers, 9000, hour) == 2
+  layers[1].sets_at = 0
+  expect lowest_reached(layers, 9000) == 0
 }
 
 test "a seam begins at the second that the lower layer sets" {

@@ -45,7 +45,7 @@ pub type Schedule {
 
   // Those loads allow for every layer that the vibrator reaches.
   claim every at, each in @layers {
-    each.lowest_vibrated == lowest_reached(@layers[..at], @job.crew.vibrator_reach, each.starts_at)
+    each.lowest_vibrated == lowest_reached(@layers[..at], @job.crew.vibrator_reach)
   }
 
   // Every layer keeps its truck and its mixing time, and sets when they say that it does.
@@ -301,7 +301,7 @@ fn Schedule.next_layer(self, portion: Portion, starts_at: Time) -> Layer {
     top: form.level_of(@job.sections, @placed + portion.volume),
     starts_at,
     ends_at: starts_at + seconds_to_pump(portion.volume, @job.crew.pump_rate),
-    lowest_vibrated: lowest_reached(@layers, @job.crew.vibrator_reach, starts_at),
+    lowest_vibrated: lowest_reached(@layers, @job.crew.vibrator_reach),
   }
 }
 

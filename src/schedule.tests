@@ -97,9 +97,9 @@ test "nothing is poured if the first layer is too much" {
   expect schedule.layers.is_empty() and schedule.reasons() == [:would_overload(0)]
 }
 
-test "waiting doesn't help a layer that the vibrator loosens, until it has set" {
+test "waiting doesn't help a layer that the vibrator loosens, even once it has set" {
   var job = plain_job(30_000, [truckload(1, 2000, 0), truckload(2, 1000, 3 * hour)])
   job.crew.vibrator_reach = 100
-  expect Schedule(job).reasons() == [:would_overload(0), :emptied]
-  expect Schedule(job).starts() == [0, 4 * hour]
+  expect Schedule(job).reasons() == [:would_overload(0), :would_overload(0)]
+  expect Schedule(job).starts() == [0]
 }

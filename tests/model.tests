@@ -92,7 +92,7 @@ fn Site.add_lift(edit self, truck: Delivery, volume: Int, top: Int) -> Departure
     rests_from = start + pumping
     var lifts = copy @lifts
     for at in reverse 0..lifts.size {
-      if lifts[at].top <= tip or lifts[at].sets <= start { break }
+      if lifts[at].top <= tip { break }
       lifts[at].rests_from = rests_from
     }
 

@@ -15,8 +15,6 @@ pub proof fn sooner_is_no_safer(job: Job, below: [Layer], late: Layer, tie: Int)
       overloads(job, below, early, tie)
     }
   } by {
-    // Waiting could only do harm if it let the vibrator loosen more.
-    layer.reach_shrinks(below, job.crew.vibrator_reach, early.starts_at, late.starts_at)
     physics.waiting_helps(job.ties[tie], job.mixes, below, early, late)
   }
 }
