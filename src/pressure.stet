@@ -119,12 +119,19 @@ fn last_vibrations(layers: [Layer]) -> List<Time> {
   claim result.size == layers.size
   claim every at, time in result { time == physics.last_vibrated(layers, at) }
 
-  var times = List<Time>()
-  for at, each in layers {
-    invariant every i, time in times { time == physics.last_vibrated(layers[..at], i) }
+  // Going from the newest layer down sets each time once, however far the vibrator reaches.
+  var times = List<Time>.filled(layers.size, 0), pending = layers.size
+  for at, each in reverse layers {
+    invariant pending <= at and times.size == layers.size
+    invariant every i in pending..layers.size { times[i] == physics.last_vibrated(layers, i) }
+    invariant every i in 0..pending {
+      physics.last_vibrated(layers, i) == physics.last_vibrated(layers[..at], i)
+    }
 
-    for edit time in times[each.lowest_vibrated..] { time = each.ends_at }
-    times.push(each.ends_at)
+    if each.lowest_vibrated < pending {
+      for edit time in times[each.lowest_vibrated..pending] { time = each.ends_at }
+      pending = each.lowest_vibrated
+    }
   }
 
   times
