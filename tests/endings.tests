@@ -1,0 +1,44 @@
+// A plan only says that the concrete ran out if too little was ordered.
+
+import ../pour { Plan }
+import ../src/job { Crew, Delivery }
+import ../src/samples { low_job, truckload }
+import ../src/schedule { Leftover, Pause }
+import ../src/units { liter }
+
+// It's mixed at 0, and arrives at `time`.
+fn delayed_load(truck: Int, liters: Int, time: Int) -> Delivery {
+  Delivery { ..truckload(truck, liters, 0), arrives_at: time }
+}
+
+test "just enough is ordered, and a load arrives too old" {
+  plan = Plan(low_job(40_000, [truckload(7, 1000, 0), delayed_load(9, 1000, 6000)]))
+  expect plan.leftovers()[1] == Leftover { volume: 1000 * liter, reason: :too_old }
+  expect plan.ending() != :out_of_concrete and plan.unfilled() == 1000 * liter
+}
+
+test "a liter too little is ordered, and a load arrives too old" {
+  plan = Plan(low_job(40_000, [truckload(7, 999, 0), delayed_load(9, 1000, 6000)]))
+  expect plan.leftovers()[1] == Leftover { volume: 1000 * liter, reason: :too_old }
+  expect plan.ending() == :out_of_concrete and plan.unfilled() == 1001 * liter
+}
+
+test "a load goes back for a tie's sake, and a smaller one is placed after it" {
+  trucks = [truckload(7, 1000, 0), truckload(8, 1000, 1000), truckload(9, 500, 2000)]
+  plan = Plan(low_job(30_000, trucks))
+  expect plan.leftovers()[1] == Leftover { volume: 1000 * liter, reason: :would_overload(0) }
+  expect plan.layers().map(each => (each.delivery, each.starts_at, each.ends_at))
+    == [(0, 0, 360), (2, 2000, 2180)]
+  expect plan.ending() != :out_of_concrete and plan.unfilled() == 500 * liter
+}
+
+test "a pause leaves the rest of the only load too old" {
+  var job = low_job(20_000, [delayed_load(7, 2000, 4200)])
+  job.crew = Crew { ..job.crew, max_layer_depth: 500, vibrator_reach: 0 }
+
+  plan = Plan(job)
+  expect plan.layers().map(each => each.starts_at) == [4200, 4380, 5169]
+  expect plan.pauses() == [Pause { before_layer: 2, from: 4560, until: 5169, tie: 0 }]
+  expect plan.leftovers() == [Leftover { volume: 500 * liter, reason: :too_old }]
+  expect plan.ending() != :out_of_concrete
+}
