@@ -116,6 +116,9 @@ export fn Plan.ending(self) -> Ending {
     not any at in 0..count { @halts_at(at) }
   }
 
+  // Nobody who ordered enough is told that the concrete ran out.
+  claim if result is :out_of_concrete { not rules.orders_enough(@schedule.job) }
+
   // A halt names the tie that the last such truck was sent away for.
   claim if result is :halted(tie) {
     any at in 0..count {

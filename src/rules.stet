@@ -102,6 +102,11 @@ pub spec fn suits_the_crew(job: Job, own: Layer) -> Bool {
     and own.ends_at - own.starts_at == pumping_time(own.volume, job.crew.pump_rate)
 }
 
+// The job's deliveries would fill the form, if all of their concrete were placed.
+pub spec fn orders_enough(job: Job) -> Bool {
+  job.deliveries.sum(each => each.volume) >= room_below(job.sections, form.height(job.sections))
+}
+
 pub spec fn room_left(job: Job, layers: [Layer]) -> Int {
   room_below(job.sections, form.height(job.sections)) - total_volume(layers)
 }
