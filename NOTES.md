@@ -6,7 +6,6 @@
 - **How much does a vibrator loosen?** Here it undoes all the stiffening of every layer that it touches, so the curve is read from the last vibration and not from mixing. That errs toward higher loads. It doesn't delay the set, which is counted from mixing.
 - **May a stiffening curve start below a liquid's pressure?** Here it may not, since that could hide the whole push of fresh concrete. A point at age 0 with a share under 1000 is refused. A measured first share can go at age 1, and then counts once the layer has been pumped.
 - **Does "halts" mean for good?** Here the pour pauses if waiting makes the layer safe while its concrete is still workable. Otherwise the rest of that truckload is sent away, and the next truck is tried.
-- **Is it a halt if a pause leaves the rest of a truckload too old?** Here it isn't. A load that would fill the form, half of which goes back after a pause, ends as `out_of_concrete`, though stronger ties would have taken it all. The alternative is `halted`, or a fourth ending.
 - **Should a thinner layer, or a later start for an earlier one, be tried before a truck is sent away?** Here neither is, so rule 5 is judged by the even split below, with each layer as early as it can be. A job that halts with an empty form at a `max_layer_depth` of 1,000 can fill it at 500, and a layer that would end a second late isn't started at all.
 - **Should a truck's next load wait for it to get back?** Here each delivery's times are taken as given, even if a pause keeps that truck on site until after its next load is mixed. The alternative is to report the clash.
 - **Is it a seam if the lower layer sets while the upper one is being pumped?** Here it isn't, since it hadn't "already set". Each layer gives its times, so that a caller can warn of a near miss. A layer that takes an hour to pump has no seam if it starts a second before the set.
@@ -23,6 +22,7 @@
 7. No layer is empty or deeper than the crew's limit, and each takes as long as the pump needs.
 8. A tie's peak is the greatest load that it takes at any second.
 9. No tie's load, and no pause or halt, depends on when a layer sets.
+10. Nobody who ordered enough to fill the form is told that the concrete ran out.
 
 ## Other rules
 - Deliveries are poured one at a time in the order that they're listed, even if a later one arrives first.

@@ -53,7 +53,7 @@ int main(void) {
 
 | Call | It returns |
 |-|-|
-| `pour_Plan_ending` | Whether the form is full, the concrete ran out or got too old, or a tie halted the pour |
+| `pour_Plan_ending` | The first of these that applies: the form is `full`, a tie `halted` the pour, too little was ordered (`out_of_concrete`), or enough was and some was `sent_back`. That names the first delivery to take any back, by its position in the job's list |
 | `pour_Plan_layers` | Each layer's truck, mixing time, volume, heights and times |
 | `pour_Plan_pauses` | Each wait, and the tie that needs it |
 | `pour_Plan_seams` | Each joint whose lower layer had already set |
@@ -81,6 +81,7 @@ These hold for every plan that's returned.
 - **No pause is longer than a tie needs.** Starting its layer at any second of the pause would overload the tie that it names. Every other layer starts as soon as its truck and the pump are ready.
 - **A truck is only sent away if its next layer can't go in.** Either the form is full, or that layer can't be finished while it's workable, or it would overload the named tie at every second when it could start.
 - The unfilled room is the form's volume less the layers'. A plan ends as full just when there's none, and otherwise as halted just when some truck was sent away for a tie, and no later one placed a layer.
+- **You're never told that the concrete ran out if you ordered enough.** A plan that's neither full nor halted ends as out of concrete just when the deliveries add up to less than the form holds. Otherwise it ends as sent back, and names the first delivery that took any concrete back.
 - Deliveries are poured in the order that they're listed. Each pause and seam is listed once, from the bottom up.
 - **The vibrator loosens every layer within its reach, whether or not it has set,** and no other. Concrete pushes like a liquid for as long as it's being pumped or vibrated.
 - No layer is empty or deeper than the crew's limit, and each takes as long as the pump needs for its volume.
@@ -93,6 +94,6 @@ Pauses and halts are judged one layer at a time, so the plan isn't proved to be 
 - That other setting times give the same loads, pauses and halts. No claim compares two plans.
 - That a truckload goes into the fewest layers, of equal depth. The proofs only show that each layer follows the formula in src/rules.stet.
 - Which problem a refusal names, and which tie is named when several would be overloaded.
-- The C interface, `pour_from_liters`, the example above and the sample planner (hosts/c/tests.c and test/hosts.sh).
+- The C interface, `pour_from_liters`, the example above and the sample planner (hosts/c/tests.c, hosts/c/planner_tests.c and test/hosts.sh).
 
 The ranges of numbers from C are checked on every call.

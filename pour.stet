@@ -12,13 +12,17 @@ import ./src/validity { is_tied, is_valid }
 
 pub type Ending =
   | full
-  // There's no more workable concrete. The leftovers say how much went back, and why.
+  // The deliveries add up to less than the form holds.
   | out_of_concrete
   // The next layer would have overloaded this tie.
   | halted(Size)
+  // Enough was ordered, but some went back. This is the position of the first delivery that took
+  // any back, and the leftovers say how much and why.
+  | sent_back(Size)
 
 // A suggested pour. It has its own copy of the job.
 pub type Plan { schedule: Schedule, seams: List<Seam>, peaks: List<Peak> }
+  claim @schedule.leftovers.size == @schedule.job.deliveries.size
   claim @peaks.size == @schedule.job.ties.size and every at, tie in @schedule.job.ties {
     is_peak(@peaks[at], @schedule.job, @schedule.layers, tie)
   }
@@ -107,17 +111,26 @@ spec fn Plan.halts_at(self, delivery: Int) -> Bool {
     and every each in @schedule.layers { each.delivery <= delivery }
 }
 
+// If several endings apply, it's the first of full, halted, out_of_concrete and sent_back.
 export fn Plan.ending(self) -> Ending {
   spec count = @leftovers().size
 
   claim never panics
   claim (result is :full) == (@unfilled() == 0)
-  claim if result is :out_of_concrete {
+  claim if result is :out_of_concrete | :sent_back(_) {
     not any at in 0..count { @halts_at(at) }
   }
 
   // Nobody who ordered enough is told that the concrete ran out.
   claim if result is :out_of_concrete { not rules.orders_enough(@schedule.job) }
+
+  // Only someone who did is told that it was sent back, and by which delivery first.
+  claim if result is :sent_back(first) {
+    rules.orders_enough(@schedule.job)
+      and first < count
+      and @leftovers()[first].volume > 0
+      and every earlier in 0..first { @leftovers()[earlier].volume == 0 }
+  }
 
   // A halt names the tie that the last such truck was sent away for.
   claim if result is :halted(tie) {
@@ -135,7 +148,14 @@ export fn Plan.ending(self) -> Ending {
     if leftover.reason is :would_overload(tie) { return :halted(tie) }
   }
 
-  :out_of_concrete
+  if @schedule.job.volume_ordered() < @schedule.form_volume { return :out_of_concrete }
+
+  proof if every leftover in @leftovers() { leftover.volume == 0 } {
+    schedule.emptied_into_form(@schedule, count)
+  }
+
+  first = @leftovers().find_where(leftover => leftover.volume > 0) else panic("concrete was lost")
+  :sent_back(first)
 }
 
 // Returns each tie's load at any time before, during or after the pour.

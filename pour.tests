@@ -20,7 +20,7 @@ test "a plan says how it ends, and how much room is left" {
 test "a halt stands until a later truck places a layer" {
   first = truckload(1, 4000, 0)
   expect Plan(plain_job(12_500, [first, truckload(2, 1000, -hour)])).ending() == :halted(0)
-  expect Plan(plain_job(12_500, [first, truckload(2, 1000, 9 * hour)])).ending() == :out_of_concrete
+  expect Plan(plain_job(12_500, [first, truckload(2, 1000, 9 * hour)])).ending() == :sent_back(0)
 }
 
 test "a pause that leaves the rest of a truckload too old isn't a halt" {

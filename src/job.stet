@@ -62,6 +62,15 @@ pub fn Job.workable_until(self, delivery: Delivery) -> Int {
   delivery.mixed_at + @mixes[delivery.mix].seconds_workable(@pace_of(delivery))
 }
 
+// It's an i128 because each delivery may be as large as an Int.
+pub fn Job.volume_ordered(self) -> i128 {
+  claim result == @deliveries.sum(delivery => delivery.volume)
+
+  var volume: i128 = 0
+  for delivery in @deliveries { volume += delivery.volume }
+  volume
+}
+
 // Why a job can't be planned. A case holds a height, or a position in one of the job's lists.
 pub type Problem =
   | flat_section(Size)

@@ -12,7 +12,7 @@ for name in $(sed -n 's/^export const \([a-z0-9_]*\).*/pour_\1/p' pour.stet src/
 done
 
 sed -n '/^```c$/,/^```$/p' README.md | grep -v '^```' > dist/example.c
-for source in hosts/c/tests.c hosts/c/planner.c dist/example.c; do
+for source in hosts/c/tests.c hosts/c/planner.c hosts/c/planner_tests.c dist/example.c; do
   program=dist/$(basename "$source" .c)
   cc -O2 -Wall -Wextra -Werror -iquote dist/c "$source" dist/c/libpour.a -pthread -o "$program"
 done
@@ -22,6 +22,13 @@ dist/tests
 printed=$(dist/example)
 if [ "$printed" != 'Wait 48 minutes' ]; then
   printf 'the example in README.md printed:\n%s\n' "$printed" >&2
+  exit 1
+fi
+
+sheet=$(dist/planner_tests)
+ending='The wall is 0.50 m3 short, though enough was ordered. Truck 9 was the first to take concrete back.'
+if ! echo "$sheet" | grep -qxF "$ending"; then
+  printf 'for a load that goes back, the planner printed:\n%s\n' "$sheet" >&2
   exit 1
 fi
 

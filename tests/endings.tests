@@ -14,7 +14,7 @@ fn delayed_load(truck: Int, liters: Int, time: Int) -> Delivery {
 test "just enough is ordered, and a load arrives too old" {
   plan = Plan(low_job(40_000, [truckload(7, 1000, 0), delayed_load(9, 1000, 6000)]))
   expect plan.leftovers()[1] == Leftover { volume: 1000 * liter, reason: :too_old }
-  expect plan.ending() != :out_of_concrete and plan.unfilled() == 1000 * liter
+  expect plan.ending() == :sent_back(1) and plan.unfilled() == 1000 * liter
 }
 
 test "a liter too little is ordered, and a load arrives too old" {
@@ -29,7 +29,7 @@ test "a load goes back for a tie's sake, and a smaller one is placed after it" {
   expect plan.leftovers()[1] == Leftover { volume: 1000 * liter, reason: :would_overload(0) }
   expect plan.layers().map(each => (each.delivery, each.starts_at, each.ends_at))
     == [(0, 0, 360), (2, 2000, 2180)]
-  expect plan.ending() != :out_of_concrete and plan.unfilled() == 500 * liter
+  expect plan.ending() == :sent_back(1) and plan.unfilled() == 500 * liter
 }
 
 test "a pause leaves the rest of the only load too old" {
@@ -40,5 +40,24 @@ test "a pause leaves the rest of the only load too old" {
   expect plan.layers().map(each => each.starts_at) == [4200, 4380, 5169]
   expect plan.pauses() == [Pause { before_layer: 2, from: 4560, until: 5169, tie: 0 }]
   expect plan.leftovers() == [Leftover { volume: 500 * liter, reason: :too_old }]
-  expect plan.ending() != :out_of_concrete
+  expect plan.ending() == :sent_back(0)
+}
+
+test "the first delivery to take concrete back is named, and an empty truck takes none" {
+  trucks = [delayed_load(7, 0, 6000), delayed_load(8, 1, 6000), delayed_load(9, 2000, 6000)]
+  expect Plan(low_job(40_000, trucks)).ending() == :sent_back(1)
+}
+
+test "a halt comes first, however much was ordered" {
+  expect Plan(low_job(12_499, [truckload(7, each(1000, 2000), 0)])).ending() == :halted(0)
+}
+
+test "an order may be empty, a cubic millimeter short, or too large to add up in 64 bits" {
+  expect Plan(low_job(40_000, [])).ending() == :out_of_concrete
+
+  short = Delivery { ..delayed_load(7, 0, 6000), volume: 2000 * liter - 1 }
+  expect Plan(low_job(40_000, [short])).ending() == :out_of_concrete
+
+  huge = Delivery { ..short, volume: Int.max_value() }
+  expect Plan(low_job(40_000, [huge, huge, huge])).ending() == :sent_back(0)
 }

@@ -144,7 +144,12 @@ fn Site.unfilled(self) -> Int { slices(@job).sum() - @lifts.sum(lift => lift.vol
 
 fn Site.ending(self) -> Ending {
   if @unfilled() == 0 { return :full }
-  if @halted_by is some(tie) { :halted(tie) } else { :out_of_concrete }
+  if @halted_by is some(tie) { return :halted(tie) }
+  if @job.deliveries.sum(truck => truck.volume) < slices(@job).sum() { return :out_of_concrete }
+
+  var first = 0
+  while @leftovers[first].volume == 0 { first += 1 }
+  :sent_back(first)
 }
 
 fn poured(job: Job) -> Site {
@@ -287,6 +292,7 @@ test "the random jobs often reach each outcome" {
   expect plans.count(plan => plan.ending() is :full) >= 10
   expect plans.count(plan => plan.ending() is :halted(_)) >= 10
   expect plans.count(plan => plan.ending() is :out_of_concrete) >= 10
+  expect plans.count(plan => plan.ending() is :sent_back(_)) >= 10
   expect plans.count(plan => plan.peaks().any(peak => peak.layer is none)) >= 10
   expect plans.count(plan => plan.leftovers().any(left => left.reason is :too_old)) >= 10
 }

@@ -46,7 +46,7 @@ static void print_timeline(const pour_Plan *plan) {
   }
 }
 
-static void print_ending(const pour_Plan *plan) {
+static void print_ending(const pour_Job *job, const pour_Plan *plan) {
   pour_Ending ending = pour_Plan_ending(plan);
   double unfilled = cubic_meters(pour_Plan_unfilled(plan));
   switch (ending.kind) {
@@ -58,6 +58,11 @@ static void print_ending(const pour_Plan *plan) {
     break;
   case pour_Ending_halted:
     printf("HALT %.2f m3 short, or tie %" PRId64 " would be overloaded.\n", unfilled, ending.halted);
+    break;
+  case pour_Ending_sent_back:
+    printf("The wall is %.2f m3 short, though enough was ordered. Truck %" PRId64
+           " was the first to take concrete back.\n",
+           unfilled, job->deliveries.data[ending.sent_back].truck);
     break;
   }
 }
@@ -106,7 +111,7 @@ static int print_sheet(const pour_Job *job) {
   }
 
   print_timeline(&result.ok);
-  print_ending(&result.ok);
+  print_ending(job, &result.ok);
   print_leftovers(job, &result.ok);
   print_ties(job, &result.ok);
   pour_drop_Plan(&result.ok);

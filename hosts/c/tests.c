@@ -103,6 +103,25 @@ static void a_weak_tie_halts_the_pour(void) {
   pour_drop_Plan(&plan);
 }
 
+_Static_assert(pour_Ending_full == 0 && pour_Ending_out_of_concrete == 1 &&
+                   pour_Ending_halted == 2 && pour_Ending_sent_back == 3,
+               "callers rely on the endings' numbers");
+
+static void a_stale_load_is_sent_back_unless_too_little_was_ordered(void) {
+  pour_Job job = small_job();
+  job.deliveries.data[1].mixed_at = 0;
+
+  pour_Plan plan = plan_of(&job);
+  pour_Ending ending = pour_Plan_ending(&plan);
+  assert(ending.kind == pour_Ending_sent_back && ending.sent_back == 1);
+  pour_drop_Plan(&plan);
+
+  job.deliveries.data[1].volume = cubic_meter - 1;
+  plan = plan_of(&job);
+  assert(pour_Plan_ending(&plan).kind == pour_Ending_out_of_concrete);
+  pour_drop_Plan(&plan);
+}
+
 // The delivery book keeps its liters in an int, as a caller's is likely to.
 static void a_full_truckload_given_in_liters_is_all_accounted_for(void) {
   volatile int liters = 6000;
@@ -174,6 +193,7 @@ int main(void) {
   a_plan_has_its_layers_pauses_seams_and_leftovers();
   a_plan_is_unaffected_by_later_changes_to_its_job();
   a_weak_tie_halts_the_pour();
+  a_stale_load_is_sent_back_unless_too_little_was_ordered();
   a_full_truckload_given_in_liters_is_all_accounted_for();
   a_bad_job_is_refused_with_a_reason();
   a_number_out_of_range_stops_just_the_call();
