@@ -3,6 +3,8 @@ A library that plans the pour of a tall concrete wall, for a planning program in
 
 Its answers are only as good as the curves, and don't replace a formwork design. NOTES.md lists what the model assumes. It has these limits:
 - The vibrator counts as loosening every layer within its reach, even one that has set. So loads are overstated where the layer below is really hard, as on a second day's pour.
+- A section that ends below its neighbor needs a lid. An open step would spill.
+- Nothing checks that a truck is back before its next load is mixed.
 
 ## Build it and try it
 
