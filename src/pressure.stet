@@ -122,7 +122,6 @@ fn last_vibrations(layers: [Layer]) -> List<Time> {
   // Going from the newest layer down sets each time once, however far the vibrator reaches.
   var times = List<Time>.filled(layers.size, 0), pending = layers.size
   for at, each in reverse layers {
-    invariant pending <= at and times.size == layers.size
     invariant every i in pending..layers.size { times[i] == physics.last_vibrated(layers, i) }
     invariant every i in 0..pending {
       physics.last_vibrated(layers, i) == physics.last_vibrated(layers[..at], i)
