@@ -1,5 +1,9 @@
 # Notes
 
+## Open questions
+- Does a truck that holds 1,000 steps and a bit hold "more than 1,000"? For now it does, and is refused.
+- Which tie should `halted` name when a load of one step pauses for several, and then gets too old? For now it's the tie of the last pause.
+
 ## Rules that must always hold
 1. No tie is ever overloaded, at any moment of the suggested pour or after it, and no concrete lies at a height that no tie holds.
 2. Every layer keeps its truck and its mixing time.
@@ -11,6 +15,9 @@
 8. A tie's peak is the greatest load that it takes at any second.
 9. No tie's load, and no pause or halt, depends on when a layer sets.
 10. Nobody who ordered enough to fill the form is told that the concrete ran out.
+11. Planned as ordinary deliveries, ordered loads start on arrival and all go in, except under a step once the form is full.
+12. No ordered load is mixed before its truck is back, or when the plant can't mix it.
+13. An order is `complete` just when it fills the form.
 
 ## Other rules
 ### The job
@@ -39,3 +46,14 @@
 - A set is counted from mixing, and vibration doesn't delay it.
 - A seam is judged at the upper layer's start, so there's none if the lower layer sets while the upper one is being pumped.
 - Only the layer just below counts, so even a film between two truckloads can hide their seam.
+
+### Orders
+- The job's own deliveries come first, and are planned as if there were no order. Loads are added after them until the form is full.
+- A load of a given size is mixed at the earliest second when the last layer will have ended by its arrival, one of the supply's trucks is back, the plant can mix it, and its first layer can start on arrival without overloading a tie. The first listed truck that's back at that second takes it.
+- The plant can mix from opening to closing, both included, and at least the gap after every earlier delivery was mixed. That includes the job's own, whatever their trucks.
+- A truck leaves at the later of its arrival and the end of the last layer from its own or an earlier delivery, even if it placed nothing. It's back once it has returned from all of its trips, and one with none is always back.
+- A load is the largest size that, mixed at its own time, all goes in or fills the form. It may pause between its layers, but is never mixed later for the sake of any layer but its first. Seams don't affect the choice.
+- Sizes are whole steps, from one up to what a truck holds, and never more than the fewest that would fill the form.
+- `closed` is judged with the loads so far kept, though a later closing time might have changed them too.
+- Only closing times in their range count as later ones. A tie that would hold a load up past the end of that range halts the order. If the pump, the trucks or the gap would, it's `closed`, unless it's `too_old`.
+- If the first layer of a load of one step can never start, `halted` names the first tie that no wait would satisfy. Otherwise it names the tie that the load would be sent away for, or the one that it last paused for before it got too old.
