@@ -2,6 +2,7 @@
 
 import ./form { Section }
 import ./mix { Mix, Pace, gets_warmer, liquid, pace_at }
+import ./supply { most_steps }
 import ./units { Celsius, Height, Length, Newtons, Volume }
 import ./validity
 
@@ -71,7 +72,7 @@ pub fn Job.volume_ordered(self) -> i128 {
   volume
 }
 
-// Why a job can't be planned. A case holds a height, or a position in one of the job's lists.
+// Why a job or a supply is refused. A case holds a height, or a position in one of their lists.
 pub type Problem =
   | flat_section(Size)
   | gap_in_form(Height)
@@ -84,6 +85,14 @@ pub type Problem =
   | unknown_mix(Size)
   | temperature_off_curve(Size)
   | arrives_before_mixed(Size)
+  // The rest are a supply's.
+  | unknown_supply_mix
+  | supply_temperature_off_curve
+  | no_trucks
+  | truck_listed_twice(Size)
+  | closes_before_opening
+  | truck_too_small
+  | truck_too_large
 
 pub Problem is Shown {
   fn text(self) -> Text {
@@ -100,6 +109,13 @@ pub Problem is Shown {
       :unknown_mix(at) => "deliveries[{at}] names a mix that isn't in the job"
       :temperature_off_curve(at) => "deliveries[{at}] is too warm or too cold for its mix's curve"
       :arrives_before_mixed(at) => "deliveries[{at}] arrives before it's mixed"
+      :unknown_supply_mix => "the supply names a mix that isn't in the job"
+      :supply_temperature_off_curve => "the supply is too warm or too cold for its mix's curve"
+      :no_trucks => "the supply has no trucks"
+      :truck_listed_twice(at) => "the supply's trucks[{at}] is already in the list"
+      :closes_before_opening => "the plant closes before it opens"
+      :truck_too_small => "a truck holds less than one step"
+      :truck_too_large => "a truck holds more than {most_steps} steps"
     }
   }
 }

@@ -4,6 +4,7 @@ import ./form { Section }
 import ./job { Crew, Delivery, Job, Tie }
 import ./layer { Layer }
 import ./mix { Mix, StiffeningPoint, WarmthPoint }
+import ./supply { Supply }
 import ./units { Newtons, liter }
 
 pub const hour = 3600
@@ -65,6 +66,20 @@ pub fn low_job(capacity: Newtons, deliveries: [Delivery]) -> Job {
   }
 
   job
+}
+
+// Three trucks, each of which holds one of those layers, from a plant that's 10 minutes away.
+pub const plain_supply = Supply {
+  mix: 0,
+  temperature: 20,
+  trucks: [7, 8, 9],
+  truck_volume: 1000 * liter,
+  step: 250 * liter,
+  drive: 600,
+  return_trip: 900,
+  opens_at: 0,
+  closes_at: 10 * hour,
+  gap: 120,
 }
 
 // Layers of the plain mix, each a meter deep, and mixed and placed in an instant at its time.

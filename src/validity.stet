@@ -1,9 +1,10 @@
-// Defines which jobs can be planned, for claims to refer to. job.stet is proved to refuse just the
-// others.
+// Defines which jobs and supplies can be used, for claims to refer to. job.stet and supply.stet are
+// proved to refuse just the others.
 
 import ./form { Section, room_below }
 import ./job { Delivery, Job, Tie }
 import ./mix { Mix, StiffeningPoint, curve_share, gets_warmer, never_softens, spans }
+import ./supply { Supply }
 
 pub spec fn is_valid(job: Job) -> Bool {
   are_valid_drawings(job.sections, job.ties)
@@ -51,4 +52,13 @@ spec fn gets_older(curve: [StiffeningPoint]) -> Bool {
 pub spec fn is_valid_delivery(delivery: Delivery, mixes: [Mix]) -> Bool {
   its_mix = mixes.get(delivery.mix) else return false
   spans(its_mix.warmth, delivery.temperature) and delivery.mixed_at <= delivery.arrives_at
+}
+
+pub spec fn is_valid_supply(given: Supply, mixes: [Mix]) -> Bool {
+  its_mix = mixes.get(given.mix) else return false
+  spans(its_mix.warmth, given.temperature)
+    and given.trucks.size > 0
+    and (every at, truck in given.trucks { not given.trucks[..at].has(truck) })
+    and given.opens_at <= given.closes_at
+    and given.step <= given.truck_volume <= 1000 * given.step
 }
