@@ -4,12 +4,12 @@ part proofs/schedule
 
 import ./delays { could_follow, had_to_leave, holds_up, is_timely, ready_at }
 import ./form { room_below, room_grows }
-import ./job { Job, LitersPerHour }
+import ./job { Delivery, Job, LitersPerHour }
 import ./layer { Layer, is_stacked, lowest_reached, surface }
 import ./pressure { first_overloaded }
 import ./rules
 import ./units { Length, Time, Volume, liter }
-import ./validity { is_valid }
+import ./validity { is_valid, is_valid_delivery }
 
 // Why a truck left.
 pub type Departure =
@@ -91,14 +91,34 @@ pub fn Schedule.new(job: Job) -> Schedule {
   claim result.job == job and result.leftovers.size == job.deliveries.size
 
   form_volume = Int(form.volume_below(job.sections, form.height(job.sections)))
-  var schedule = Schedule { job, form_volume }
-  for delivery in 0..job.deliveries.size {
-    leftover = schedule.unload(delivery)
-    prove delays.left_behind(schedule.layers, delivery) == schedule.layers
-    schedule.leftovers.push(leftover)
-  }
-
+  var schedule = Schedule { job: Job { ..job, deliveries: [] }, form_volume }
+  for delivery in job.deliveries { _ = schedule.add(delivery) }
   schedule
+}
+
+// Every delivery has been unloaded, so another can follow.
+pub spec fn Schedule.is_settled(self) -> Bool {
+  @leftovers.size == @job.deliveries.size
+    and every each in @layers { each.delivery < @leftovers.size }
+}
+
+// Adds a delivery to the end of the job and pours it, and returns why its truck leaves.
+pub fn Schedule.add(edit self, source: Delivery) -> Departure {
+  proved require @is_settled() and is_valid_delivery(source, @job.mixes)
+
+  delivery = @expect_delivery(source)
+  leftover = @unload(delivery)
+  prove delays.left_behind(@layers, delivery) == @layers
+  @leftovers.push(leftover)
+  leftover.reason
+}
+
+// Adds a delivery to the end of the job without pouring any of it, and returns its position.
+fn Schedule.expect_delivery(edit self, source: Delivery) -> Size {
+  proved require @is_settled() and is_valid_delivery(source, @job.mixes)
+
+  @job.deliveries.push(source)
+  @leftovers.size
 }
 
 // Places as much of a delivery as can be placed.

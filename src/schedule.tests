@@ -103,3 +103,11 @@ test "waiting doesn't help a layer that the vibrator loosens, even once it has s
   expect Schedule(job).reasons() == [:would_overload(0), :would_overload(0)]
   expect Schedule(job).starts() == [0]
 }
+
+test "a delivery that's added later is poured as if the job had always had it" {
+  trucks = [truckload(1, 1000, 0), truckload(2, 2000, 0), truckload(3, 1500, 5 * hour)]
+  var schedule = Schedule(plain_job(30_000, trucks[..1]))
+  expect schedule.add(trucks[1]) == :emptied
+  expect schedule.add(trucks[2]) == :form_full
+  expect schedule == Schedule(plain_job(30_000, trucks))
+}
