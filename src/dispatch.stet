@@ -1,0 +1,64 @@
+// When the pump, the trucks and the plant are ready for another load, and which truck takes it.
+
+import ./schedule { Schedule }
+import ./supply { Supply }
+
+// What keeps a load from being mixed a second sooner. It's the first of these that applies.
+pub type Constraint =
+  // It would arrive before the last layer has ended.
+  | pump
+  // None of the supply's trucks would be back.
+  | truck
+  // The plant wouldn't be open, or would have mixed too recently.
+  | plant
+  // Started on arrival, its first layer would overload this tie, and none that's listed before it.
+  | tie(Size)
+
+// The earliest second at which a load can be mixed.
+pub data Slot { time: Int, held_by: Constraint }
+
+// Since when something has been ready, if it has never been in use.
+const always_ready = Int.min_value()
+
+// Returns the first slot for a load after a schedule's deliveries, leaving aside the ties and the
+// plant's closing time.
+pub fn first_slot(planned: Schedule, given: Supply) -> Slot {
+  proved require given.trucks.size > 0
+
+  pump = if planned.layers.last() is some(newest) {
+    newest.ends_at - given.drive
+  } else {
+    always_ready
+  }
+
+  var truck = Int.max_value(), plant: Int = given.opens_at
+  for number in given.trucks { truck = min(truck, back_at(planned, given, number)) }
+  for delivery in planned.job.deliveries { plant = max(plant, delivery.mixed_at + given.gap) }
+
+  time = max(pump, max(truck, plant))
+  Slot { time, held_by: if time == pump { :pump } else if time == truck { :truck } else { :plant } }
+}
+
+// Returns the first of the supply's trucks that's back at `time`.
+pub fn truck_for(planned: Schedule, given: Supply, time: Int) -> Int? {
+  given.trucks.first_where(number => back_at(planned, given, number) <= time)
+}
+
+// Returns when a truck has returned from all of its trips, which may be listed in any order.
+fn back_at(planned: Schedule, given: Supply, truck: Int) -> Int {
+  var back = always_ready
+  for at, delivery in planned.job.deliveries {
+    if delivery.truck == truck { back = max(back, leaves_at(planned, at) + given.return_trip) }
+  }
+
+  back
+}
+
+// A truck waits its turn behind the earlier ones, even if it then places nothing.
+fn leaves_at(planned: Schedule, delivery: Size) -> Int {
+  proved require delivery < planned.job.deliveries.size
+
+  arrival = planned.job.deliveries[delivery].arrives_at
+  poured = planned.layers.partition_point(each => each.delivery <= delivery)
+  max(arrival, planned.layers.get(poured - 1)?.ends_at else arrival)
+}
