@@ -4,7 +4,7 @@ part proofs/schedule
 
 import ./delays { could_follow, had_to_leave, holds_up, is_timely, ready_at }
 import ./form { room_below, room_grows }
-import ./job { Delivery, Job, LitersPerHour }
+import ./job { Delivery, DeliveryTime, Job, LitersPerHour }
 import ./layer { Layer, is_stacked, lowest_reached, surface }
 import ./pressure { first_overloaded }
 import ./rules
@@ -25,6 +25,13 @@ pub data Leftover { volume: Volume, reason: Departure }
 
 // A wait with the truck and the pump both ready. `tie` would be overloaded if it were any shorter.
 pub data Pause { before_layer: Size, from: Time, until: Time, tie: Size }
+
+// How long the ties hold a layer back.
+pub type Wait =
+  | no_wait
+  | pause(Pause)
+  // This tie would still be overloaded at the last second that's allowed.
+  | too_long(Size)
 
 // The part of a delivery that's to become the next layer.
 type Portion { delivery: Size, volume: Volume }
@@ -121,6 +128,32 @@ fn Schedule.expect_delivery(edit self, source: Delivery) -> Size {
   @leftovers.size
 }
 
+// Returns whether one more truckload could be emptied, or fill the form, in so many seconds if it
+// never had to pause.
+pub fn Schedule.can_pump_within(self, volume: Volume, seconds: Int) -> Bool {
+  goal = @placed + min(volume, @form_volume - @placed)
+  var placed = @placed, spare = seconds
+  while placed < goal and spare >= 0 {
+    next = layer_volume(@job, placed, goal - placed)
+    spare -= seconds_to_pump(next, @job.crew.pump_rate)
+    placed += next
+  }
+
+  spare >= 0
+}
+
+// Returns how long the first layer of one more delivery would wait for the ties, if it may start as
+// late as `latest`. A layer pushes like a liquid however old it is, so its mixing time has no say.
+pub fn Schedule.first_wait(self, source: Delivery, latest: DeliveryTime) -> Wait {
+  proved require @is_settled() and is_valid_delivery(source, @job.mixes)
+  proved require source.volume > 0 and @placed < @form_volume
+  proved require (@layers.last()?.ends_at else source.arrives_at) <= source.arrives_at <= latest
+
+  var trial = copy self
+  delivery = trial.expect_delivery(source)
+  trial.wait_for(trial.next_portion(delivery, source.volume), source.arrives_at, latest)
+}
+
 // Places as much of a delivery as can be placed.
 fn Schedule.unload(edit self, delivery: Size) -> Leftover {
   proved require delivery == @leftovers.size and every each in @layers { each.delivery < delivery }
@@ -153,22 +186,29 @@ fn Schedule.next_portion(self, delivery: Size, left: Volume) -> Portion {
 
   claim result.delivery == delivery and result.volume <= left and @can_take(result)
 
-  (bottom, limit) = (surface(@layers), @job.crew.max_layer_depth)
-  fitting = min(left, @form_volume - @placed)
-  rise = form.level_of(@job.sections, @placed + fitting) - bottom
-  proof room_grows(@job.sections, bottom + rise, bottom + limit)
-  if rise <= limit { return Portion { delivery, volume: fitting } }
+  Portion { delivery, volume: layer_volume(@job, @placed, min(left, @form_volume - @placed)) }
+}
+
+// Returns the first layer's part of a volume that fits in the form, on top of what's been placed.
+fn layer_volume(job: Job, placed: Volume, fitting: Volume) -> Volume {
+  proved require is_valid(job) and fitting > 0
+  proved require placed + fitting <= room_below(job.sections, form.height(job.sections))
+
+  (bottom, limit) = (form.level_of(job.sections, placed), job.crew.max_layer_depth)
+  rise = form.level_of(job.sections, placed + fitting) - bottom
+  proof room_grows(job.sections, bottom + rise, bottom + limit)
+  if rise <= limit { return fitting }
 
   top = bottom + first_depth(rise, limit)
   proof {
-    room_grows(@job.sections, top, bottom + rise - 1)
-    room_grows(@job.sections, top, bottom + limit)
-    room_grows(@job.sections, bottom + 1, top)
-    prove validity.is_formed(@job.sections, bottom)
-    form.has_room_at(@job.sections, bottom)
+    room_grows(job.sections, top, bottom + rise - 1)
+    room_grows(job.sections, top, bottom + limit)
+    room_grows(job.sections, bottom + 1, top)
+    prove validity.is_formed(job.sections, bottom)
+    form.has_room_at(job.sections, bottom)
   }
 
-  Portion { delivery, volume: Int(form.volume_below(@job.sections, top)) - @placed }
+  Int(form.volume_below(job.sections, top)) - placed
 }
 
 fn first_depth(rise: Int, limit: Length) -> Int {
@@ -220,13 +260,11 @@ fn Schedule.place(edit self, portion: Portion) -> Departure? {
   last_chance = @last_chance(portion)
   if last_chance < ready { return :too_old }
 
-  var pause: Pause? = none
-  if @overloaded_by(portion, ready) is some(first_tie) {
-    prove is_timely(@job, @layers, portion.delivery, @next_layer(portion, ready))
-    if @overloaded_by(portion, last_chance) is some(tie) { return :would_overload(tie) }
-
-    longest = Pause { before_layer: @layers.size, from: ready, until: last_chance, tie: first_tie }
-    pause = @shortened(portion, longest)
+  prove is_timely(@job, @layers, portion.delivery, @next_layer(portion, ready))
+  pause: Pause? = match @wait_for(portion, ready, last_chance) {
+    :no_wait => none
+    :pause(needed) => needed
+    :too_long(tie) => return :would_overload(tie)
   }
 
   added = @next_layer(portion, pause?.until else ready)
@@ -251,6 +289,18 @@ fn Schedule.last_chance(self, portion: Portion) -> Int {
 
   deadline = @job.workable_until(@job.deliveries[portion.delivery])
   deadline - seconds_to_pump(portion.volume, @job.crew.pump_rate)
+}
+
+// Returns how long the next layer has to wait, if it may start from `ready` to `latest`.
+fn Schedule.wait_for(self, portion: Portion, ready: Time, latest: Time) -> Wait {
+  proved require @can_take(portion) and @can_time(portion, latest)
+  proved require ready_at(@job, @layers, portion.delivery) == ready <= latest
+
+  first_tie = @overloaded_by(portion, ready) else return :no_wait
+  if @overloaded_by(portion, latest) is some(tie) { return :too_long(tie) }
+
+  longest = Pause { before_layer: @layers.size, from: ready, until: latest, tie: first_tie }
+  :pause(@shortened(portion, longest))
 }
 
 // Cuts a pause that's long enough down to the second. Loads only fall with waiting, so it bisects.
