@@ -1,12 +1,14 @@
-// Plans the pour of a tall concrete wall, for a planning program in C.
+// Plans the pour of a tall concrete wall, and what to order for it, for a planning program in C.
 
 import ./src/job { Job, Problem }
 import ./src/layer { Layer, Seam, find_seams }
+import ./src/ordering { Load, OrderEnding, add_loads, find_ending }
 import ./src/peak { Peak, find_peaks, is_peak }
 import ./src/physics { load_fades }
 import ./src/pressure { tie_loads }
 import ./src/rules
 import ./src/schedule { Leftover, Pause, Schedule }
+import ./src/supply { Supply }
 import ./src/units { Newtons, Time, Volume }
 import ./src/validity { is_tied, is_valid }
 
@@ -44,13 +46,18 @@ export fn Plan.new(job: Job) -> Plan fails Problem {
   }
 
   job.validate()
-  schedule = Schedule(job)
+  plan_of(Schedule(job))
+}
+
+fn plan_of(take schedule: Schedule) -> Plan {
+  proved require schedule.is_settled()
+
   seams = find_seams(schedule.layers)
   peaks = find_peaks(schedule)
   Plan { schedule, seams, peaks }
 }
 
-// Says what's wrong with a job, in English.
+// Says what's wrong with a job or a supply, in English.
 export fn describe(problem: Problem) -> Text { "{problem}" }
 
 // From the bottom up.
@@ -181,3 +188,26 @@ export fn Plan.loads_at(self, time: Time) -> List<Newtons> {
 
   tie_loads(@schedule.job.ties, @schedule.job.mixes, @layers()[..started], time)
 }
+
+// What to order from the plant, and the pour that it gives. It has its own copy of the job.
+pub type Order { plan: Plan, loads: List<Load>, ending: OrderEnding }
+
+// Works out the loads that are to follow the job's own deliveries, if it has any.
+export fn Order.new(job: Job, supply: Supply) -> Order fails Problem {
+  job.validate()
+  supply.validate(job.mixes)
+
+  var planned = Schedule(job)
+  loads = add_loads(edit planned, supply)
+  ending = find_ending(planned, supply)
+  Order { plan: plan_of(planned), loads, ending }
+}
+
+// In the order that they're mixed and poured.
+export fn Order.loads(self) -> [Load] { @loads }
+
+// Returns the plan of the job with the loads added at the end of its deliveries. It's a copy, which
+// is dropped apart from the order.
+export fn Order.plan(self) -> Plan { @plan }
+
+export fn Order.ending(self) -> OrderEnding { @ending }

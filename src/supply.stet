@@ -57,3 +57,11 @@ pub fn Supply.validate(self, mixes: [Mix]) fails Problem {
   if @truck_volume < @step { fail :truck_too_small }
   if @truck_volume > i128(@step) * most_steps { fail :truck_too_large }
 }
+
+// Returns how long a load stays workable once it has arrived. That's negative if it comes too old.
+pub fn Supply.seconds_on_site(self, mixes: [Mix]) -> Int {
+  proved require validity.is_valid_supply(self, mixes) and gets_warmer(mixes[@mix].warmth)
+
+  pace = pace_at(mixes[@mix].warmth, @temperature) else panic("the supply wasn't validated")
+  mixes[@mix].seconds_workable(pace) - @drive
+}

@@ -1,0 +1,140 @@
+// Orders whose loads and endings are worked out by hand.
+
+import ../pour { Order }
+import ../src/dispatch { Constraint }
+import ../src/job { Delivery, Job }
+import ../src/layer { Seam }
+import ../src/samples { low_job, plain_supply, truckload }
+import ../src/schedule { Leftover, Pause }
+import ../src/supply { Supply }
+import ../src/units { liter }
+
+// A liter fills a millimeter of it, and the vibrator stays in the newest layer.
+fn wall(capacity: Int) -> Job {
+  var job = low_job(capacity, [])
+  job.crew.vibrator_reach = 0
+  job
+}
+
+// Returns each load's liters, truck and mixing time, and what keeps it from being sooner.
+fn listed(order: Order) -> List<(Int, Int, Int, Constraint)> {
+  order.loads().map(
+    load => (
+      load.delivery.volume / liter,
+      load.delivery.truck,
+      Int(load.delivery.mixed_at),
+      load.held_by,
+    )
+  )
+}
+
+test "the last load is the fewest steps that fill the form" {
+  order = Order(wall(50_000), Supply { ..plain_supply, step: 300 * liter })
+  expect listed(order) == [(900, 7, 0, :plant), (900, 8, 324, :pump), (300, 9, 648, :pump)]
+  expect order.ending() == :complete and order.plan().ending() == :full
+  expect order.plan().layers().last()?.ends_at == 1320
+  expect order.plan().leftovers()[2] == Leftover { volume: 100 * liter, reason: :form_full }
+}
+
+test "a load waits for a truck to come back" {
+  order = Order(wall(50_000), Supply { ..plain_supply, trucks: [7, 8], truck_volume: 500 * liter })
+  expect listed(order)
+    == [(500, 7, 0, :plant), (500, 8, 180, :pump), (500, 7, 1680, :truck), (500, 8, 1860, :pump)]
+  expect order.ending() == :complete
+}
+
+test "a load waits for the plant's gap" {
+  order = Order(wall(50_000), Supply { ..plain_supply, truck_volume: 500 * liter, gap: 1800 })
+  expect listed(order)
+    == [(500, 7, 0, :plant), (500, 7, 1800, :plant), (500, 7, 3600, :plant), (500, 7, 5400, :plant)]
+  expect order.ending() == :complete
+}
+
+test "a load is mixed later, and doesn't wait for a tie on site" {
+  order = Order(wall(30_000), plain_supply)
+  expect listed(order) == [(1000, 7, 0, :plant), (1000, 8, 1080, :tie(0))]
+  expect order.ending() == :complete and order.plan().pauses().is_empty()
+  expect order.plan().peaks().map(peak => peak.load) == [30_000, 12_500]
+}
+
+test "a smaller load is ordered if the plant closes too soon for a full one" {
+  order = Order(wall(30_000), Supply { ..plain_supply, closes_at: 700 })
+  expect listed(order) == [(1000, 7, 0, :plant), (750, 8, 504, :tie(0))]
+  expect order.ending() == :closed and order.plan().unfilled() == 250 * liter
+}
+
+test "a smaller load is ordered if the vibrator leaves no safe time for a full one" {
+  order = Order(low_job(30_000, []), plain_supply)
+  expect listed(order) == [(1000, 7, 0, :plant), (500, 8, 360, :pump), (500, 9, 1260, :tie(0))]
+  expect order.ending() == :complete
+}
+
+test "an order halts if a tie can never take one more step" {
+  order = Order(low_job(10_000, []), plain_supply)
+  expect listed(order) == [(750, 7, 0, :plant)]
+  expect order.ending() == :halted(0) and order.plan().unfilled() == 1250 * liter
+}
+
+test "after a long drive, a load is only what can be pumped in time" {
+  order = Order(wall(50_000), Supply { ..plain_supply, drive: 5220, trucks: [7, 8, 9, 10] })
+  expect listed(order)
+    == [(500, 7, 0, :plant), (500, 8, 180, :pump), (500, 9, 360, :pump), (500, 10, 540, :pump)]
+  expect order.ending() == :complete
+}
+
+test "nothing is ordered if one step would be too old, whatever the ties and the closing time" {
+  supply = Supply { ..plain_supply, drive: 5311, closes_at: each(0, 36_000) }
+  order = Order(wall(each(0, 50_000)), supply)
+  expect order.loads().is_empty() and order.ending() == :too_old
+}
+
+test "a load may pause between its layers" {
+  var job = wall(20_000)
+  job.crew.max_layer_depth = 500
+
+  order = Order(job, Supply { ..plain_supply, drive: 4200, truck_volume: 2000 * liter })
+  expect listed(order) == [(1500, 7, 0, :plant), (500, 8, 1937, :tie(0))]
+  expect order.plan().pauses() == [Pause { before_layer: 2, from: 4560, until: 5169, tie: 0 }]
+  expect order.ending() == :complete
+}
+
+test "a seam doesn't affect the choice" {
+  order = Order(wall(50_000), Supply { ..plain_supply, trucks: [7], return_trip: 13_440 })
+  expect listed(order) == [(1000, 7, 0, :plant), (1000, 7, 14_400, :truck)]
+  expect order.plan().seams()
+    == [Seam { upper_layer: 1, height: 1000, set_at: 14_400, covered_at: 15_000 }]
+  expect order.ending() == :complete
+}
+
+// Truck 7 has come on time, and truck 8 arrives at `time`.
+fn reordered(time: Int) -> Order {
+  deliveries = [
+    Delivery { ..truckload(7, 1000, 0), arrives_at: 600 },
+    Delivery { ..truckload(8, 1000, 120), arrives_at: time },
+  ]
+
+  Order(Job { ..wall(50_000), deliveries }, Supply { ..plain_supply, trucks: [8, 7] })
+}
+
+test "a load that will come too old is replaced in mid-pour" {
+  order = reordered(6000)
+  expect listed(order) == [(1000, 7, 1860, :truck)] and order.ending() == :complete
+  expect order.plan().leftovers()[1] == Leftover { volume: 1000 * liter, reason: :too_old }
+  expect order.plan().layers().map(each => (each.delivery, each.starts_at, each.ends_at))
+    == [(0, 600, 960), (2, 2460, 2820)]
+}
+
+test "nothing is ordered if the job's own deliveries fill the form" {
+  expect reordered(720).loads().is_empty() and reordered(720).ending() == :complete
+}
+
+test "a load can be mixed as the plant closes, and be a thousand steps" {
+  order = Order(wall(50_000), Supply { ..plain_supply, step: liter, closes_at: 0 })
+  expect listed(order) == [(1000, 7, 0, :plant)] and order.ending() == :closed
+}
+
+test "a bad job is refused before a bad supply" {
+  no_trucks = Supply { ..plain_supply, trucks: [] }
+  expect Order(wall(50_000), no_trucks) fails :no_trucks
+  expect Order(Job { ..wall(50_000), ties: [] }, no_trucks) fails :gap_in_ties(0)
+}
