@@ -10,9 +10,17 @@ import ../src/mix { Mix, StiffeningPoint, WarmthPoint }
 import ../src/peak { Peak }
 import ../src/schedule { Departure, Leftover, Pause }
 
-type Lift { mix: Size, pace: Int, sets: Int, volume: Int, top: Int, start: Int, rests_from: Int }
+pub data Lift {
+  mix: Size,
+  pace: Int,
+  sets: Int,
+  volume: Int,
+  top: Int,
+  start: Int,
+  rests_from: Int,
+}
 
-type Site {
+pub data Site {
   job: Job,
   lifts: List<Lift> = [],
   // The lifts as they were after each was added.
@@ -73,6 +81,23 @@ fn loads(job: Job, lifts: [Lift], now: Int) -> List<Int> {
   forces.map(force => force.ceil_div(2_000_000_000_000))
 }
 
+pub fn overloaded(job: Job, lifts: [Lift], now: Int) -> Size? {
+  trial = loads(job, lifts, now)
+  List.filled_by(trial.size, tie => trial[tie] > job.ties[tie].capacity).find(true)
+}
+
+pub fn Site.with_lift(self, added: Lift) -> List<Lift> {
+  tip = (@lifts.last()?.top else 0) - @job.crew.vibrator_reach
+  var lifts = copy @lifts
+  for at in reverse 0..lifts.size {
+    if lifts[at].top <= tip { break }
+    lifts[at].rests_from = added.rests_from
+  }
+
+  lifts.push(added)
+  lifts
+}
+
 // Tries each second in turn, and returns why the truck leaves if none will do.
 fn Site.add_lift(edit self, truck: Delivery, volume: Int, top: Int) -> Departure? {
   mix = @job.mixes[truck.mix]
@@ -85,21 +110,12 @@ fn Site.add_lift(edit self, truck: Delivery, volume: Int, top: Int) -> Departure
   while (sets - truck.mixed_at) * pace < mix.sets_after * 1000 { sets += 1 }
 
   pumping = (volume * 3600).ceil_div(@job.crew.pump_rate * 1_000_000)
-  tip = (@lifts.last()?.top else 0) - @job.crew.vibrator_reach
   ready = max(truck.arrives_at, @lifts.last()?.rests_from else Int.min_value())
   var start = ready, blocker: Size? = none
   while (start + pumping - truck.mixed_at) * pace <= mix.workable_for * 1000 {
     rests_from = start + pumping
-    var lifts = copy @lifts
-    for at in reverse 0..lifts.size {
-      if lifts[at].top <= tip { break }
-      lifts[at].rests_from = rests_from
-    }
-
-    lifts.push(Lift { mix: truck.mix, pace, sets, volume, top, start, rests_from })
-    trial = loads(@job, lifts, start)
-    if List.filled_by(trial.size, tie => trial[tie] > @job.ties[tie].capacity).find(true)
-        is some(tie) {
+    lifts = @with_lift(Lift { mix: truck.mix, pace, sets, volume, top, start, rests_from })
+    if overloaded(@job, lifts, start) is some(tie) {
       (start, blocker) = (start + 1, tie)
       continue
     }
@@ -120,27 +136,31 @@ fn Site.add_lift(edit self, truck: Delivery, volume: Int, top: Int) -> Departure
   :would_overload(tie)
 }
 
-fn Site.unload(edit self, truck: Delivery) -> Leftover {
-  room = slices(@job)
+// Returns the volume and the top of the next lift from a truck that has so much left.
+pub fn Site.next_lift(self, left: Int) -> (Int, Int) {
+  (room, placed) = (slices(@job), @lifts.sum(lift => lift.volume))
+  goal = min(placed + left, room.sum())
+  rise = level(room, goal) - level(room, placed)
+  var parts = 1
+  while parts * @job.crew.max_layer_depth < rise { parts += 1 }
+
+  top = level(room, placed) + rise.ceil_div(parts)
+  (min(goal, room[..top].sum()) - placed, top)
+}
+
+pub fn Site.unload(edit self, truck: Delivery) -> Leftover {
   var left = truck.volume
   loop {
-    placed = @lifts.sum(lift => lift.volume)
     if left == 0 { return Leftover { volume: 0, reason: :emptied } }
-    if placed == room.sum() { return Leftover { volume: left, reason: :form_full } }
+    if @unfilled() == 0 { return Leftover { volume: left, reason: :form_full } }
 
-    goal = min(placed + left, room.sum())
-    rise = level(room, goal) - level(room, placed)
-    var parts = 1
-    while parts * @job.crew.max_layer_depth < rise { parts += 1 }
-
-    top = level(room, placed) + rise.ceil_div(parts)
-    volume = min(goal, room[..top].sum()) - placed
+    (volume, top) = @next_lift(left)
     if @add_lift(truck, volume, top) is some(reason) { return Leftover { volume: left, reason } }
     left -= volume
   }
 }
 
-fn Site.unfilled(self) -> Int { slices(@job).sum() - @lifts.sum(lift => lift.volume) }
+pub fn Site.unfilled(self) -> Int { slices(@job).sum() - @lifts.sum(lift => lift.volume) }
 
 fn Site.ending(self) -> Ending {
   if @unfilled() == 0 { return :full }
@@ -152,7 +172,7 @@ fn Site.ending(self) -> Ending {
   :sent_back(first)
 }
 
-fn poured(job: Job) -> Site {
+pub fn poured(job: Job) -> Site {
   var site = Site { job }
   for truck in job.deliveries {
     leftover = site.unload(truck)
@@ -185,7 +205,7 @@ fn random_mix(edit dice: random.Rng) -> Mix {
 }
 
 // A wall a few centimeters tall, whose concrete sets in a minute or two.
-fn random_job(seed: u64) -> Job {
+pub fn random_job(seed: u64) -> Job {
   var dice = random.new(seed)
   (step, top) = (1 + dice.below(20), 21 + dice.below(40))
   bands = [(step, top), (0, step), (dice.below(10), 10 + dice.below(12))]
