@@ -2,11 +2,13 @@
 
 import ../pour { Order }
 import ../src/dispatch { Constraint }
-import ../src/job { Delivery, Job }
+import ../src/form { Section }
+import ../src/job { Crew, Delivery, Job, Tie }
 import ../src/layer { Seam }
+import ../src/mix { Mix, StiffeningPoint, WarmthPoint }
 import ../src/samples { low_job, plain_supply, truckload }
 import ../src/schedule { Leftover, Pause }
-import ../src/supply { Supply }
+import ../src/supply { Supply, latest_closing }
 import ../src/units { liter }
 
 // A liter fills a millimeter of it, and the vibrator stays in the newest layer.
@@ -137,4 +139,81 @@ test "a bad job is refused before a bad supply" {
   no_trucks = Supply { ..plain_supply, trucks: [] }
   expect Order(wall(50_000), no_trucks) fails :no_trucks
   expect Order(Job { ..wall(50_000), ties: [] }, no_trucks) fails :gap_in_ties(0)
+}
+
+test "a larger load may go in where a smaller one can't, and then the order is only closed" {
+  // One step is too deep a layer for tie 1, and two steps are split into thinner ones.
+  var job = wall(50_000)
+  job.sections[0].top = 3000
+  job.ties[1] = Tie { ..job.ties[1], top: 3000, capacity: 10_000 }
+  job.deliveries = [truckload(1, 1000, 0)]
+  job.crew.max_layer_depth = 900
+  job.mixes[0].stiffening[0].age = 60
+
+  supply = Supply { ..plain_supply, step: 900 * liter, truck_volume: 2700 * liter }
+  expect listed(Order(job, supply)) == [(2700, 7, 120, :plant)]
+  expect Order(job, Supply { ..supply, closes_at: 119 }).ending() == :closed
+  expect Order(job, Supply { ..supply, truck_volume: 1800 * liter }).ending() == :halted(1)
+}
+
+test "a tie halts the order if its pause leaves one step too old, or if it stops a later layer" {
+  var job = wall(each(20_000, 3125))
+  job.crew.max_layer_depth = 500
+  job.ties.reverse()
+
+  supply = Supply { ..plain_supply, drive: 4200, step: 2000 * liter, truck_volume: 2000 * liter }
+  order = Order(job, supply)
+  expect order.loads().is_empty() and order.ending() == :halted(1)
+}
+
+test "a halt names the tie that no wait would satisfy, even if the plant has closed too" {
+  var job = Job { ..wall(12_500), deliveries: [truckload(1, 1000, 0)] }
+  job.ties[1].capacity = 0
+  expect Order(job, Supply { ..plain_supply, closes_at: each(0, 120) }).ending() == :halted(1)
+}
+
+test "a delivery at the end of the clock leaves the plant closed, or the truck never back" {
+  last_second = 100_000_000_000
+  mixed_at = each(0, last_second)
+  job = Job {
+    ..wall(50_000),
+    deliveries: [Delivery { ..truckload(7, 0, mixed_at), arrives_at: last_second }],
+  }
+
+  order = Order(job, Supply { ..plain_supply, trucks: [7], closes_at: latest_closing })
+  expect order.loads().is_empty() and order.ending() == :closed
+}
+
+test "numbers at the ends of their ranges give an order" {
+  (size, span) = (each(1, 1_000_000), each(0, 100_000_000))
+  var job = wall(0)
+  job.sections = [Section { bottom: 0, top: size, length: size, thickness: size }]
+  job.ties = [Tie { bottom: 0, top: size, width: size, capacity: each(0, 20_000_000_000_000) }]
+  job.crew = Crew { max_layer_depth: 300_000, pump_rate: each(1, 1_000_000_000), vibrator_reach: 0 }
+  job.mixes = [
+    Mix {
+      unit_weight: 100_000,
+      stiffening: [StiffeningPoint { age: 100_000_000, share: 0 }],
+      warmth: [WarmthPoint { temperature: 20, pace: each(1, 1_000_000) }],
+      workable_for: 99_999_999,
+      sets_after: 100_000_000,
+    },
+  ]
+
+  (step, opens_at) =
+    (each(size * size * size, Int.max_value()), each(-latest_closing, latest_closing))
+  supply = Supply {
+    ..plain_supply,
+    trucks: [Int.min_value()],
+    truck_volume: step,
+    step,
+    drive: span,
+    return_trip: span,
+    opens_at,
+    closes_at: latest_closing,
+    gap: span,
+  }
+
+  order = Order(job, supply)
+  expect (order.ending() is :complete) == (order.plan().unfilled() == 0)
 }
