@@ -1,10 +1,12 @@
 // Prints the pour sheet for a wall 6 m tall. Give the concrete's temperature in °C, or it's 20.
+// With --order, it works out the deliveries too, and first prints them for the plant.
 
 #include "pour.h"
 
 #include <inttypes.h>
 #include <stdio.h>
 #include <stdlib.h>
+#include <string.h>
 
 #define COUNT(array) (sizeof(array) / sizeof *(array))
 #define LIST(array) {.data = (array), .size = COUNT(array)}
@@ -95,30 +97,108 @@ static void print_ties(const pour_Job *job, const pour_Plan *plan) {
   }
 }
 
+static void print_plan(const pour_Job *job, const pour_Plan *plan) {
+  print_timeline(plan);
+  print_ending(job, plan);
+  print_leftovers(job, plan);
+  print_ties(job, plan);
+}
+
+static int report_stop(void) {
+  fprintf(stderr, "%s\n", pour_stopped());
+  return 1;
+}
+
+static int report_problem(const pour_Problem *problem) {
+  pour_Text why = pour_describe(problem);
+  fprintf(stderr, "%.*s\n", (int)why.size, why.data);
+  pour_drop_Text(&why);
+  return 1;
+}
+
 static int print_sheet(const pour_Job *job) {
   // Without pour_TRY, a number that's outside its range would abort the program.
   pour_PlanOrProblem result;
-  if (pour_TRY(NULL, result = pour_Plan_new(job)) != pour_RETURNED) {
-    fprintf(stderr, "%s\n", pour_stopped());
-    return 1;
-  }
+  if (pour_TRY(NULL, result = pour_Plan_new(job)) != pour_RETURNED) return report_stop();
+  if (result.kind == pour_PlanOrProblem_failed) return report_problem(&result.failed);
 
-  if (result.kind == pour_PlanOrProblem_failed) {
-    pour_Text why = pour_describe(&result.failed);
-    fprintf(stderr, "%.*s\n", (int)why.size, why.data);
-    pour_drop_Text(&why);
-    return 1;
-  }
-
-  print_timeline(&result.ok);
-  print_ending(job, &result.ok);
-  print_leftovers(job, &result.ok);
-  print_ties(job, &result.ok);
+  print_plan(job, &result.ok);
   pour_drop_Plan(&result.ok);
   return 0;
 }
 
-static int plan_wall(int64_t temperature) {
+static void print_loads(const pour_Supply *supply, pour_LoadSlice loads) {
+  static const char *const constraints[] = {
+      [pour_Constraint_pump] = "the pump",
+      [pour_Constraint_truck] = "a truck",
+      [pour_Constraint_plant] = "the plant",
+  };
+
+  int64_t total = 0;
+  for (size_t at = 0; at < loads.size; at++) total += loads.data[at].delivery.volume;
+  printf("Order %.2f m3 of mix %" PRId64 " at %" PRId64 " C:\n", cubic_meters(total), supply->mix,
+         supply->temperature);
+
+  for (size_t at = 0; at < loads.size; at++) {
+    pour_Load load = loads.data[at];
+    print_time(load.delivery.mixed_at);
+    printf("  mix %.2f m3 for truck %" PRId64 ", on site ", cubic_meters(load.delivery.volume),
+           load.delivery.truck);
+    print_time(load.delivery.arrives_at);
+    if (load.held_by.kind == pour_Constraint_tie) {
+      printf(" (no sooner, for tie %" PRId64 ")\n", load.held_by.tie);
+    } else {
+      printf(" (no sooner, for %s)\n", constraints[load.held_by.kind]);
+    }
+  }
+}
+
+static void print_order_ending(pour_OrderEnding ending) {
+  switch (ending.kind) {
+  case pour_OrderEnding_complete:
+    puts("The order is complete.");
+    break;
+  case pour_OrderEnding_closed:
+    puts("INCOMPLETE: the plant closes too soon for another load.");
+    break;
+  case pour_OrderEnding_too_old:
+    puts("INCOMPLETE: even the smallest load would be too old to place.");
+    break;
+  case pour_OrderEnding_halted:
+    printf("INCOMPLETE: tie %" PRId64 " stops even the smallest load.\n", ending.halted);
+    break;
+  }
+}
+
+// Prints an order and its pour sheet, for a job that has no deliveries of its own.
+static int print_order(const pour_Job *job, const pour_Supply *supply) {
+  pour_OrderOrProblem result;
+  if (pour_TRY(NULL, result = pour_Order_new(job, supply)) != pour_RETURNED) return report_stop();
+  if (result.kind == pour_OrderOrProblem_failed) return report_problem(&result.failed);
+
+  pour_LoadSlice loads = pour_Order_loads(&result.ok);
+  print_loads(supply, loads);
+  print_order_ending(pour_Order_ending(&result.ok));
+
+  // The plan refers to the loads by their positions as deliveries.
+  pour_Delivery *deliveries = calloc(loads.size, sizeof *deliveries);
+  if (deliveries == NULL && loads.size > 0) abort();
+  for (size_t at = 0; at < loads.size; at++) deliveries[at] = loads.data[at].delivery;
+  pour_Job ordered = *job;
+  ordered.deliveries = (pour_DeliveryList){.data = deliveries, .size = loads.size};
+
+  pour_Plan plan;
+  pour_Order_plan(&result.ok, &plan);
+  puts("\nPour sheet:");
+  print_plan(&ordered, &plan);
+
+  pour_drop_Plan(&plan);
+  free(deliveries);
+  pour_drop_Order(&result.ok);
+  return 0;
+}
+
+static int plan_wall(int64_t temperature, bool wants_order) {
   pour_Section sections[] = {
       {.bottom = 0, .top = 3000, .length = 18000, .thickness = 400},
       {.bottom = 3000, .top = 6000, .length = 18000, .thickness = 300},
@@ -150,6 +230,28 @@ static int plan_wall(int64_t temperature) {
       .sets_after = 3 * hour,
   }};
 
+  pour_Job job = {
+      .sections = LIST(sections),
+      .ties = LIST(ties),
+      .mixes = LIST(mixes),
+      .crew = {.max_layer_depth = 600, .pump_rate = 40000, .vibrator_reach = 150},
+  };
+
+  int64_t trucks[] = {41, 42, 43, 44};
+  pour_Supply supply = {
+      .mix = 0,
+      .temperature = temperature,
+      .trucks = LIST(trucks),
+      .truck_volume = pour_from_liters(8000),
+      .step = pour_from_liters(250),
+      .drive = drive,
+      .return_trip = 35 * minute,
+      .opens_at = 7 * hour - drive,
+      .closes_at = 16 * hour,
+      .gap = 5 * minute,
+  };
+  if (wants_order) return print_order(&job, &supply);
+
   // Four trucks come close together, and the first returns with a last load.
   int minutes_after_seven[] = {0, 15, 30, 45, 150};
   pour_Delivery deliveries[COUNT(minutes_after_seven)];
@@ -165,24 +267,21 @@ static int plan_wall(int64_t temperature) {
     };
   }
 
-  return print_sheet(&(pour_Job){
-      .sections = LIST(sections),
-      .ties = LIST(ties),
-      .mixes = LIST(mixes),
-      .deliveries = LIST(deliveries),
-      .crew = {.max_layer_depth = 600, .pump_rate = 40000, .vibrator_reach = 150},
-  });
+  job.deliveries = (pour_DeliveryList)LIST(deliveries);
+  return print_sheet(&job);
 }
 
 int main(int argc, char **argv) {
-  if (argc == 1) return plan_wall(20);
+  bool wants_order = argc > 1 && strcmp(argv[1], "--order") == 0;
+  int next = wants_order ? 2 : 1;
+  if (argc == next) return plan_wall(20, wants_order);
 
   char *end;
-  long temperature = strtol(argv[1], &end, 10);
-  if (argc > 2 || end == argv[1] || *end != '\0') {
-    fputs("usage: planner [CELSIUS]\n", stderr);
+  long temperature = strtol(argv[next], &end, 10);
+  if (argc > next + 1 || end == argv[next] || *end != '\0') {
+    fputs("usage: planner [--order] [CELSIUS]\n", stderr);
     return 2;
   }
 
-  return plan_wall(temperature);
+  return plan_wall(temperature, wants_order);
 }

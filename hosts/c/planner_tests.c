@@ -1,4 +1,5 @@
-// Prints the sample planner's sheet for a load that goes back, which its own wall never has.
+// Prints the sample planner's sheets for what its own wall never has: a load that goes back, and
+// each way that an order can fall short.
 
 #define main planner_main
 #include "planner.c"
@@ -16,11 +17,28 @@ int main(void) {
       {.truck = 9, .volume = pour_from_liters(1000), .temperature = 20, .arrives_at = 2 * hour},
   };
 
-  return print_sheet(&(pour_Job){
+  pour_Job job = {
       .sections = LIST(sections),
       .ties = LIST(ties),
       .mixes = LIST(mixes),
       .deliveries = LIST(deliveries),
       .crew = {.max_layer_depth = 1000, .pump_rate = 10000},
-  });
+  };
+  int status = print_sheet(&job);
+
+  int64_t trucks[] = {7};
+  pour_Supply supply = {
+      .temperature = 20,
+      .trucks = LIST(trucks),
+      .truck_volume = pour_from_liters(1000),
+      .step = pour_from_liters(250),
+  };
+  job.deliveries.size = 0;
+  status |= print_order(&job, &supply);
+
+  ties[0].capacity = 1;
+  status |= print_order(&job, &supply);
+
+  supply.drive = hour;
+  return status | print_order(&job, &supply);
 }

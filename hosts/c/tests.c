@@ -189,6 +189,68 @@ static void a_huge_wall_is_filled_within_its_ties(void) {
   pour_drop_Plan(&plan);
 }
 
+// One truck, which holds two of the small job's layers.
+static pour_Supply small_supply(void) {
+  static int64_t truck = 5;
+  return (pour_Supply){
+      .temperature = 20,
+      .trucks = {.data = &truck, .size = 1},
+      .truck_volume = 2 * cubic_meter,
+      .step = cubic_meter / 4,
+      .drive = 600,
+      .return_trip = 900,
+      .closes_at = 10 * hour,
+  };
+}
+
+static void an_order_follows_the_jobs_deliveries_and_its_plan_outlives_it(void) {
+  pour_Job job = small_job();
+  job.deliveries.size = 1;
+  job.deliveries.data[0].volume = cubic_meter;
+  pour_Supply supply = small_supply();
+
+  pour_OrderOrProblem order = pour_Order_new(&job, &supply);
+  assert(order.kind == pour_OrderOrProblem_ok);
+  assert(pour_Order_ending(&order.ok).kind == pour_OrderEnding_complete);
+  assert(job.deliveries.size == 1);
+
+  pour_LoadSlice loads = pour_Order_loads(&order.ok);
+  assert(loads.size == 1);
+  pour_Load load = loads.data[0];
+  assert(load.delivery.truck == 5 && load.delivery.volume == 2 * cubic_meter);
+  assert(load.delivery.mixed_at == 2640 && load.delivery.arrives_at == 3240);
+  assert(load.held_by.kind == pour_Constraint_tie && load.held_by.tie == 0);
+
+  pour_Plan plan;
+  pour_Order_plan(&order.ok, &plan);
+  pour_drop_Order(&order.ok);
+
+  pour_LayerSlice layers = pour_Plan_layers(&plan);
+  assert(layers.size == 3 && layers.data[1].delivery == 1 && layers.data[1].starts_at == 3240);
+  pour_drop_Plan(&plan);
+}
+
+_Static_assert(pour_Problem_arrives_before_mixed == 10, "callers rely on the problems' numbers");
+
+static void a_bad_supply_is_refused_with_a_reason_or_stops_the_call(void) {
+  pour_Job job = small_job();
+  pour_Supply supply = small_supply();
+  supply.step = 1;
+
+  pour_OrderOrProblem result = pour_Order_new(&job, &supply);
+  assert(result.kind == pour_OrderOrProblem_failed);
+  assert(result.failed.kind == pour_Problem_truck_too_large);
+
+  const char *expected = "a truck holds more than 1000 steps";
+  pour_Text why = pour_describe(&result.failed);
+  assert(why.size == strlen(expected) && memcmp(why.data, expected, why.size) == 0);
+  pour_drop_Text(&why);
+
+  supply.step = 0;
+  assert(pour_TRY(NULL, pour_Order_new(&job, &supply)) != pour_RETURNED);
+  assert(strstr(pour_stopped(), "Step") != NULL);
+}
+
 int main(void) {
   a_plan_has_its_layers_pauses_seams_and_leftovers();
   a_plan_is_unaffected_by_later_changes_to_its_job();
@@ -198,4 +260,6 @@ int main(void) {
   a_bad_job_is_refused_with_a_reason();
   a_number_out_of_range_stops_just_the_call();
   a_huge_wall_is_filled_within_its_ties();
+  an_order_follows_the_jobs_deliveries_and_its_plan_outlives_it();
+  a_bad_supply_is_refused_with_a_reason_or_stops_the_call();
 }
