@@ -43,17 +43,18 @@ pub fn tie_loads(ties: [Tie], mixes: [Mix], layers: [Layer], time: Time) -> List
   claim result.size == ties.size
   claim every at, tie in ties { result[at] == physics.load(tie, mixes, layers, time) }
 
-  bands = bands_at(mixes, layers, time)
+  bands = bands_at(mixes, layers, 0, time)
   prove every tie in ties {
     total_on(tie, bands) == physics.load(tie, mixes, layers, time)
   } by {
-    same_load(tie, bands, mixes, layers, time)
+    same_load(tie, bands, mixes, layers, 0, time)
   }
 
   ties.map(tie => load_on(tie, bands))
 }
 
-// Returns the position of the first tie whose load at `time` is more than its capacity.
+// Returns the position of the first tie whose load at `time` is more than its capacity. It only
+// weighs the layers from the lowest of these ties up, so it's quick for a few near the surface.
 pub fn first_overloaded(ties: [Tie], mixes: [Mix], layers: [Layer], time: Time) -> Size? {
   proved require can_weigh(layers, mixes)
 
@@ -63,32 +64,36 @@ pub fn first_overloaded(ties: [Tie], mixes: [Mix], layers: [Layer], time: Time) 
     every tie in ties { physics.load(tie, mixes, layers, time) <= tie.capacity }
   }
 
-  bands = bands_at(mixes, layers, time)
+  foot = (try ties.min_by(tie => tie.bottom)).bottom
+  lowest = layers.partition_point(each => each.top <= foot)
+  bands = bands_at(mixes, layers, lowest, time)
   prove every tie in ties {
     total_on(tie, bands) == physics.load(tie, mixes, layers, time)
   } by {
-    same_load(tie, bands, mixes, layers, time)
+    same_load(tie, bands, mixes, layers, lowest, time)
   }
 
   ties.find_where(tie => load_on(tie, bands) > tie.capacity)
 }
 
-fn bands_at(mixes: [Mix], layers: [Layer], time: Time) -> List<Band> {
-  proved require can_weigh(layers, mixes)
+// Returns a band for each layer from the one at `lowest` up.
+fn bands_at(mixes: [Mix], layers: [Layer], lowest: Size, time: Time) -> List<Band> {
+  proved require can_weigh(layers, mixes) and lowest <= layers.size
 
-  claim result.size == layers.size and stand_for(result, mixes, layers, time)
+  claim result.size == layers.size - lowest and stand_for(result, mixes, layers, lowest, time)
 
-  rest_starts = last_vibrations(layers)
-  var weight_above = total_weight(mixes, layers)
+  rest_starts = last_vibrations(layers, lowest)
+  var weight_above = total_weight(mixes, layers[lowest..])
   var bands = List<Band>()
-  for at, each in layers {
+  for at in lowest..layers.size {
     invariant weight_above == layers[at..].sum(upper => physics.weight(mixes, upper))
-    invariant bands.size == at and stand_for(bands, mixes, layers, time)
+    invariant bands.size == at - lowest and stand_for(bands, mixes, layers, lowest, time)
 
     proof weight_is_limited(mixes, layers[at + 1..])
+    each = layers[at]
     unit_weight = mixes[each.mix].unit_weight
     weight_above -= unit_weight * (each.top - each.bottom)
-    age = max(0, time - rest_starts[at]) * each.pace / normal_pace
+    age = max(0, time - rest_starts[at - lowest]) * each.pace / normal_pace
     share = share_at(mixes[each.mix].stiffening, age)
     bands.push(Band { bottom: each.bottom, top: each.top, unit_weight, weight_above, share })
   }
@@ -97,7 +102,7 @@ fn bands_at(mixes: [Mix], layers: [Layer], time: Time) -> List<Band> {
 }
 
 fn total_weight(mixes: [Mix], layers: [Layer]) -> Int {
-  proved require can_weigh(layers, mixes)
+  proved require is_stacked(layers) and every each in layers { each.mix < mixes.size }
 
   claim result == layers.sum(each => physics.weight(mixes, each))
 
@@ -112,24 +117,28 @@ fn total_weight(mixes: [Mix], layers: [Layer]) -> Int {
   total
 }
 
-// Returns the time at which the vibrator last leaves each layer.
-fn last_vibrations(layers: [Layer]) -> List<Time> {
-  proved require every at, each in layers { each.lowest_vibrated <= at }
+// Returns the time at which the vibrator last leaves each layer, from the one at `lowest` up.
+fn last_vibrations(layers: [Layer], lowest: Size) -> List<Time> {
+  proved require lowest <= layers.size and every at, each in layers { each.lowest_vibrated <= at }
 
-  claim result.size == layers.size
-  claim every at, time in result { time == physics.last_vibrated(layers, at) }
+  claim result.size == layers.size - lowest
+  claim every at, time in result { time == physics.last_vibrated(layers, lowest + at) }
 
   // Going from the newest layer down sets each time once, however far the vibrator reaches.
-  var times = List<Time>.filled(layers.size, 0), pending = layers.size
-  for at, each in reverse layers {
-    invariant every i in pending..layers.size { times[i] == physics.last_vibrated(layers, i) }
-    invariant every i in 0..pending {
+  var times = List<Time>.filled(layers.size - lowest, 0), pending = times.size
+  for at in reverse lowest..layers.size {
+    invariant every i in pending..times.size {
+      times[i] == physics.last_vibrated(layers, lowest + i)
+    }
+
+    invariant every i in lowest..lowest + pending {
       physics.last_vibrated(layers, i) == physics.last_vibrated(layers[..at], i)
     }
 
-    if each.lowest_vibrated < pending {
-      for edit time in times[each.lowest_vibrated..pending] { time = each.ends_at }
-      pending = each.lowest_vibrated
+    reached = max(0, layers[at].lowest_vibrated - lowest)
+    if reached < pending {
+      for edit time in times[reached..pending] { time = layers[at].ends_at }
+      pending = reached
     }
   }
 

@@ -2,14 +2,14 @@
 
 part proofs/schedule
 
-import ./delays { could_follow, had_to_leave, holds_up, is_timely, ready_at }
+import ./delays { could_follow, had_to_leave, is_timely, ready_at }
 import ./form { room_below, room_grows }
 import ./job { Delivery, DeliveryTime, Job, LitersPerHour }
 import ./layer { Layer, is_stacked, lowest_reached, surface }
-import ./pressure { first_overloaded }
 import ./rules
 import ./units { Length, Time, Volume, liter }
 import ./validity { is_valid, is_valid_delivery }
+import ./waiting { Wait, wait_for }
 
 // Why a truck left.
 pub type Departure =
@@ -25,13 +25,6 @@ pub data Leftover { volume: Volume, reason: Departure }
 
 // A wait with the truck and the pump both ready. `tie` would be overloaded if it were any shorter.
 pub data Pause { before_layer: Size, from: Time, until: Time, tie: Size }
-
-// How long the ties hold a layer back.
-pub type Wait =
-  | no_wait
-  | pause(Pause)
-  // This tie would still be overloaded at the last second that's allowed.
-  | too_long(Size)
 
 // The part of a delivery that's to become the next layer.
 type Portion { delivery: Size, volume: Volume }
@@ -151,7 +144,8 @@ pub fn Schedule.first_wait(self, source: Delivery, latest: DeliveryTime) -> Wait
 
   var trial = copy self
   delivery = trial.expect_delivery(source)
-  trial.wait_for(trial.next_portion(delivery, source.volume), source.arrives_at, latest)
+  first = trial.next_layer(trial.next_portion(delivery, source.volume), source.arrives_at)
+  wait_for(@job, @layers, first, latest)
 }
 
 // Places as much of a delivery as can be placed.
@@ -234,13 +228,6 @@ spec fn Schedule.can_time(self, portion: Portion, time: Time) -> Bool {
   time + rules.pumping_time(portion.volume, @job.crew.pump_rate) <= 1_000_000_000_000
 }
 
-spec fn Schedule.is_safe(self, portion: Portion, time: Time) -> Bool {
-  @can_take(portion)
-    and @can_time(portion, time)
-    and @next_layer(portion, time) returns _
-    and rules.ties_hold(@job, @layers + [@next_layer(portion, time)], time)
-}
-
 // Adds a layer as early as the ties allow, or else returns why the truck has to leave.
 fn Schedule.place(edit self, portion: Portion) -> Departure? {
   proved require portion.delivery == @leftovers.size and @can_take(portion)
@@ -261,7 +248,7 @@ fn Schedule.place(edit self, portion: Portion) -> Departure? {
   if last_chance < ready { return :too_old }
 
   prove is_timely(@job, @layers, portion.delivery, @next_layer(portion, ready))
-  pause: Pause? = match @wait_for(portion, ready, last_chance) {
+  pause: Pause? = match wait_for(@job, @layers, @next_layer(portion, ready), last_chance) {
     :no_wait => none
     :pause(needed) => needed
     :too_long(tie) => return :would_overload(tie)
@@ -289,60 +276,6 @@ fn Schedule.last_chance(self, portion: Portion) -> Int {
 
   deadline = @job.workable_until(@job.deliveries[portion.delivery])
   deadline - seconds_to_pump(portion.volume, @job.crew.pump_rate)
-}
-
-// Returns how long the next layer has to wait, if it may start from `ready` to `latest`.
-fn Schedule.wait_for(self, portion: Portion, ready: Time, latest: Time) -> Wait {
-  proved require @can_take(portion) and @can_time(portion, latest)
-  proved require ready_at(@job, @layers, portion.delivery) == ready <= latest
-
-  first_tie = @overloaded_by(portion, ready) else return :no_wait
-  if @overloaded_by(portion, latest) is some(tie) { return :too_long(tie) }
-
-  longest = Pause { before_layer: @layers.size, from: ready, until: latest, tie: first_tie }
-  :pause(@shortened(portion, longest))
-}
-
-// Cuts a pause that's long enough down to the second. Loads only fall with waiting, so it bisects.
-fn Schedule.shortened(self, portion: Portion, longest: Pause) -> Pause {
-  proved require @can_take(portion) and @can_time(portion, longest.until)
-  proved require ready_at(@job, @layers, portion.delivery) <= longest.from < longest.until
-  proved require holds_up(@job, @layers, portion.delivery, longest.tie, longest.from + 1)
-
-  claim result.before_layer == longest.before_layer
-  claim result.from == longest.from < result.until <= longest.until
-  claim holds_up(@job, @layers, portion.delivery, result.tie, result.until)
-  claim if @is_safe(portion, longest.until) { @is_safe(portion, result.until) }
-
-  var pause = longest, too_soon = longest.from
-  while pause.until - too_soon > 1 {
-    // The named tie rules out every second up to `too_soon`, and not just those that were tried.
-    invariant holds_up(@job, @layers, portion.delivery, pause.tie, too_soon + 1)
-
-    middle = too_soon + (pause.until - too_soon) / 2
-    if @overloaded_by(portion, middle) is some(tie) {
-      (too_soon, pause.tie) = (middle, tie)
-    } else {
-      pause.until = middle
-    }
-  }
-
-  pause
-}
-
-// Returns a tie that would be overloaded if the next layer were started at `time`.
-fn Schedule.overloaded_by(self, portion: Portion, time: Time) -> Size? {
-  proved require @can_take(portion) and @can_time(portion, time)
-  proved require time >= ready_at(@job, @layers, portion.delivery)
-
-  claim (result is none) == @is_safe(portion, time)
-  claim if result is some(tie) { holds_up(@job, @layers, portion.delivery, tie, time + 1) } by {
-    if result is some(tie) {
-      delays.sooner_is_no_safer(@job, @layers, @next_layer(portion, time), tie)
-    }
-  }
-
-  first_overloaded(@job.ties, @job.mixes, @layers + [@next_layer(portion, time)], time)
 }
 
 fn Schedule.next_layer(self, portion: Portion, starts_at: Time) -> Layer {

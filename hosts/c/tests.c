@@ -5,6 +5,7 @@
 #undef NDEBUG
 #include <assert.h>
 #include <string.h>
+#include <time.h>
 
 enum { hour = 3600 };
 static const int64_t cubic_meter = 1000000000;
@@ -251,6 +252,36 @@ static void a_bad_supply_is_refused_with_a_reason_or_stops_the_call(void) {
   assert(strstr(pour_stopped(), "Step") != NULL);
 }
 
+// The ties only allow four steps at a time, so each load is found after 28 larger sizes have failed.
+static void an_order_of_a_hundred_loads_takes_under_a_second(void) {
+  static pour_Tie ties[100];
+  for (int row = 0; row < 100; row++) {
+    ties[row] =
+        (pour_Tie){.bottom = row * 1000, .top = (row + 1) * 1000, .width = 1000, .capacity = 15000};
+  }
+
+  pour_Section section = {.top = 100000, .length = 4000, .thickness = 250};
+  pour_Mix brief = mix;
+  brief.workable_for = 5400;
+  pour_Job job = {
+      .sections = {.data = &section, .size = 1},
+      .ties = {.data = ties, .size = 100},
+      .mixes = {.data = &brief, .size = 1},
+      .crew = {.max_layer_depth = 500, .pump_rate = 10000},
+  };
+
+  pour_Supply supply = small_supply();
+  supply.truck_volume = 32 * supply.step;
+  supply.closes_at = 1000 * hour;
+
+  clock_t start = clock();
+  pour_OrderOrProblem order = pour_Order_new(&job, &supply);
+  assert(clock() - start < CLOCKS_PER_SEC);
+  assert(pour_Order_ending(&order.ok).kind == pour_OrderEnding_complete);
+  assert(pour_Order_loads(&order.ok).size == 100);
+  pour_drop_Order(&order.ok);
+}
+
 int main(void) {
   a_plan_has_its_layers_pauses_seams_and_leftovers();
   a_plan_is_unaffected_by_later_changes_to_its_job();
@@ -262,4 +293,5 @@ int main(void) {
   a_huge_wall_is_filled_within_its_ties();
   an_order_follows_the_jobs_deliveries_and_its_plan_outlives_it();
   a_bad_supply_is_refused_with_a_reason_or_stops_the_call();
+  an_order_of_a_hundred_loads_takes_under_a_second();
 }

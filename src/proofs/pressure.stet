@@ -2,13 +2,13 @@
 
 part of pressure
 
-spec fn stand_for(bands: [Band], mixes: [Mix], layers: [Layer], time: Int) -> Bool {
-  bands.size <= layers.size and every at, band in bands {
-    band.bottom == layers[at].bottom
-      and band.top == layers[at].top
-      and band.unit_weight == physics.unit_weight(mixes, layers[at])
-      and band.weight_above == layers[at + 1..].sum(upper => physics.weight(mixes, upper))
-      and band.share == physics.share_of(mixes, layers, at, time)
+spec fn stand_for(bands: [Band], mixes: [Mix], layers: [Layer], lowest: Size, time: Int) -> Bool {
+  lowest + bands.size <= layers.size and every at, band in bands {
+    band.bottom == layers[lowest + at].bottom
+      and band.top == layers[lowest + at].top
+      and band.unit_weight == physics.unit_weight(mixes, layers[lowest + at])
+      and band.weight_above == layers[lowest + at + 1..].sum(upper => physics.weight(mixes, upper))
+      and band.share == physics.share_of(mixes, layers, lowest + at, time)
   }
 }
 
@@ -28,13 +28,21 @@ spec fn total_on(tie: Tie, bands: [Band]) -> Int {
   (bands.sum(band => band.exact_push(tie)) * tie.width).ceil_div(parts_per_newton)
 }
 
-proof fn same_load(tie: Tie, bands: [Band], mixes: [Mix], layers: [Layer], time: Int) {
-  require bands.size == layers.size, stand_for(bands, mixes, layers, time)
+proof fn same_load(
+  tie: Tie,
+  bands: [Band],
+  mixes: [Mix],
+  layers: [Layer],
+  lowest: Size,
+  time: Int,
+) {
+  require bands.size == layers.size - lowest, stand_for(bands, mixes, layers, lowest, time)
+  require every each in layers[..lowest] { each.top <= tie.bottom }
 
   claim total_on(tie, bands) == physics.load(tie, mixes, layers, time)
 
   prove every at, band in bands {
-    band.exact_push(tie) == physics.push(tie, mixes, layers, at, time)
+    band.exact_push(tie) == physics.push(tie, mixes, layers, lowest + at, time)
   }
 }
 
