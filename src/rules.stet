@@ -1,7 +1,7 @@
 // The terms in which the rules of NOTES.md are claimed.
 
-import ./form { lowest_level_for, room_below }
-import ./job { Job, LitersPerHour, Tie }
+import ./form { Section, lowest_level_for, room_below }
+import ./job { Crew, Job, LitersPerHour, Tie }
 import ./layer { Layer }
 import ./mix { is_pace_at }
 import ./physics
@@ -111,19 +111,36 @@ pub spec fn room_left(job: Job, layers: [Layer]) -> Int {
   room_below(job.sections, form.height(job.sections)) - total_volume(layers)
 }
 
-// The volume of a delivery's next layer. As much as the form has room for is divided into the
-// fewest layers that the crew's limit allows, and this is the first of them.
+// The volume of a delivery's next layer, which comes from as much as the form has room for.
 pub spec fn even_portion(job: Job, below: [Layer], delivery: Int) -> Int {
   opaque
 
   source = job.deliveries.get(delivery) else return 0
   fitting = min(source.volume - placed_from(delivery, below), room_left(job, below))
-  bottom = below.last()?.top else 0
-  rise = lowest_level_for(job.sections, total_volume(below) + fitting) - bottom
-  if rise <= job.crew.max_layer_depth { return fitting }
+  even_part(job.sections, job.crew.max_layer_depth, total_volume(below), fitting)
+}
 
-  top = bottom + even_depth(rise, job.crew.max_layer_depth)
-  room_below(job.sections, top) - total_volume(below)
+// `fitting` is divided into the fewest layers that the limit allows, and this is the first of them.
+pub spec fn even_part(sections: [Section], limit: Length, placed: Int, fitting: Int) -> Int {
+  opaque
+
+  bottom = lowest_level_for(sections, placed)
+  rise = lowest_level_for(sections, placed + fitting) - bottom
+  if rise <= limit { return fitting }
+
+  room_below(sections, bottom + even_depth(rise, limit)) - placed
+}
+
+// The seconds that it takes to pump all of those layers, with no pause between them.
+pub spec fn unpaused_time(sections: [Section], crew: Crew, placed: Int, fitting: Int) -> Int {
+  decreases max(0, fitting)
+
+  claim result >= 0
+
+  first = even_part(sections, crew.max_layer_depth, placed, fitting)
+  if fitting <= 0 or first <= 0 { return 0 }
+  pumping_time(first, crew.pump_rate)
+    + unpaused_time(sections, crew, placed + first, fitting - first)
 }
 
 pub spec fn even_depth(rise: Int, limit: Length) -> Int {

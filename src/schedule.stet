@@ -88,11 +88,18 @@ pub type Schedule {
 pub fn Schedule.new(job: Job) -> Schedule {
   proved require is_valid(job)
 
-  claim result.job == job and result.leftovers.size == job.deliveries.size
+  claim result.job == job and result.leftovers.size == job.deliveries.size and result.is_settled()
 
   form_volume = Int(form.volume_below(job.sections, form.height(job.sections)))
   var schedule = Schedule { job: Job { ..job, deliveries: [] }, form_volume }
-  for delivery in job.deliveries { _ = schedule.add(delivery) }
+  for at, delivery in job.deliveries {
+    invariant schedule.is_settled()
+      and schedule.job == Job { ..job, deliveries: schedule.job.deliveries }
+    invariant schedule.job.deliveries == job.deliveries[..at]
+
+    _ = schedule.add(delivery)
+  }
+
   schedule
 }
 
@@ -106,6 +113,8 @@ pub spec fn Schedule.is_settled(self) -> Bool {
 pub fn Schedule.add(edit self, source: Delivery) -> Departure {
   proved require @is_settled() and is_valid_delivery(source, @job.mixes)
 
+  claim @is_settled() and delays.is_extended(old @job, @job) and @job.deliveries.last() == source
+
   delivery = @expect_delivery(source)
   leftover = @unload(delivery)
   prove delays.left_behind(@layers, delivery) == @layers
@@ -117,16 +126,59 @@ pub fn Schedule.add(edit self, source: Delivery) -> Departure {
 fn Schedule.expect_delivery(edit self, source: Delivery) -> Size {
   proved require @is_settled() and is_valid_delivery(source, @job.mixes)
 
+  claim delays.is_extended(old @job, @job) and @job.deliveries.last() == source
+  claim @layers == old @layers and @pauses == old @pauses and @leftovers == old @leftovers
+  claim @placed == old @placed and @form_volume == old @form_volume
+  claim result == @leftovers.size
+
+  spec shorter = @job
   @job.deliveries.push(source)
+  prove delays.is_extended(shorter, @job)
+  prove every at, each in @layers {
+    rules.sets_by_its_curves(@job, each)
+      and rules.is_placed_in_time(@job, each)
+      and could_follow(@job, @layers[..at], each)
+  } by {
+    delays.layer_ignores_later(shorter, @job, @layers[..at], each)
+  }
+
+  prove every pause in @pauses { delays.is_needed(pause, @job, @layers) } by {
+    delays.pause_ignores_later(shorter, @job, @layers, pause)
+  }
+
+  prove every at, leftover in @leftovers {
+    had_to_leave(@job, delays.left_behind(@layers, at), at, leftover.reason)
+  } by {
+    delays.leaving_ignores_later(
+      shorter,
+      @job,
+      delays.left_behind(@layers, at),
+      at,
+      leftover.reason,
+    )
+  }
+
   @leftovers.size
+}
+
+// The seconds that it takes to empty a truck that holds `volume`, or fill the form, with no pause.
+pub spec fn Schedule.time_to_pump(self, volume: Int) -> Int {
+  rules.unpaused_time(@job.sections, @job.crew, @placed, min(volume, @form_volume - @placed))
 }
 
 // Returns whether one more truckload could be emptied, or fill the form, in so many seconds if it
 // never had to pause.
 pub fn Schedule.can_pump_within(self, volume: Volume, seconds: Int) -> Bool {
+  claim result == (@time_to_pump(volume) <= seconds)
+
   goal = @placed + min(volume, @form_volume - @placed)
   var placed = @placed, spare = seconds
   while placed < goal and spare >= 0 {
+    invariant @placed <= placed <= goal
+    invariant spare - rules.unpaused_time(@job.sections, @job.crew, placed, goal - placed)
+      == seconds - @time_to_pump(volume)
+    decreases goal - placed
+
     next = layer_volume(@job, placed, goal - placed)
     spare -= seconds_to_pump(next, @job.crew.pump_rate)
     placed += next
@@ -141,6 +193,7 @@ pub fn Schedule.first_wait(self, source: Delivery, latest: DeliveryTime) -> Wait
   proved require @is_settled() and is_valid_delivery(source, @job.mixes)
   proved require source.volume > 0 and @placed < @form_volume
   proved require (@layers.last()?.ends_at else source.arrives_at) <= source.arrives_at <= latest
+  proved require @time_to_pump(source.volume) <= 100_000_000_000
 
   var trial = copy self
   delivery = trial.expect_delivery(source)
@@ -180,6 +233,10 @@ fn Schedule.next_portion(self, delivery: Size, left: Volume) -> Portion {
 
   claim result.delivery == delivery and result.volume <= left and @can_take(result)
 
+  prove surface(@layers) == form.lowest_level_for(@job.sections, @placed) by {
+    room_grows(@job.sections, form.lowest_level_for(@job.sections, @placed), surface(@layers) - 1)
+  }
+
   Portion { delivery, volume: layer_volume(@job, @placed, min(left, @form_volume - @placed)) }
 }
 
@@ -187,6 +244,13 @@ fn Schedule.next_portion(self, delivery: Size, left: Volume) -> Portion {
 fn layer_volume(job: Job, placed: Volume, fitting: Volume) -> Volume {
   proved require is_valid(job) and fitting > 0
   proved require placed + fitting <= room_below(job.sections, form.height(job.sections))
+
+  claim result == rules.even_part(job.sections, job.crew.max_layer_depth, placed, fitting)
+  claim 0 < result <= fitting
+  claim placed + result <= room_below(
+    job.sections,
+    form.lowest_level_for(job.sections, placed) + job.crew.max_layer_depth,
+  )
 
   (bottom, limit) = (form.level_of(job.sections, placed), job.crew.max_layer_depth)
   rise = form.level_of(job.sections, placed + fitting) - bottom
@@ -247,14 +311,22 @@ fn Schedule.place(edit self, portion: Portion) -> Departure? {
   last_chance = @last_chance(portion)
   if last_chance < ready { return :too_old }
 
-  prove is_timely(@job, @layers, portion.delivery, @next_layer(portion, ready))
-  pause: Pause? = match wait_for(@job, @layers, @next_layer(portion, ready), last_chance) {
+  soonest = @next_layer(portion, ready)
+  prove is_timely(@job, @layers, portion.delivery, soonest)
+  pause: Pause? = match wait_for(@job, @layers, soonest, last_chance) {
     :no_wait => none
-    :pause(needed) => needed
-    :too_long(tie) => return :would_overload(tie)
+    :pause(needed) => {
+      proof waiting.rules_out_sooner(@job, @layers, soonest, needed.until - 1, needed.tie)
+      needed
+    }
+    :too_long(tie) => {
+      proof waiting.rules_out_sooner(@job, @layers, soonest, last_chance, tie)
+      return :would_overload(tie)
+    }
   }
 
   added = @next_layer(portion, pause?.until else ready)
+  prove added == waiting.put_off(soonest, added.starts_at)
   prove is_timely(@job, @layers, portion.delivery, added)
   if pause is some(needed) { @pauses.push(needed) }
   @layers.push(added)

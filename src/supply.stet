@@ -49,6 +49,9 @@ pub fn Supply.validate(self, mixes: [Mix]) fails Problem {
 
   var listed = Set<Int>()
   for at, truck in @trucks {
+    invariant every number: Int { listed.has(number) == @trucks[..at].has(number) }
+    invariant every i, each in @trucks[..at] { not @trucks[..i].has(each) }
+
     if listed.has(truck) { fail :truck_listed_twice(at) }
     listed.add(truck)
   }

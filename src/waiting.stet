@@ -121,3 +121,16 @@ fn first_safe_start(tie: Tie, mixes: [Mix], edit layers: List<Layer>, latest: Ti
 pub fn put_off(own: Layer, time: Time) -> Layer {
   Layer { ..own, starts_at: time, ends_at: time + own.ends_at - own.starts_at }
 }
+
+// A tie that the layer overloads at one time rules out every second before it too.
+pub proof fn rules_out_sooner(job: Job, below: [Layer], soonest: Layer, time: Time, tie: Int) {
+  require is_valid(job), can_wait(below + [soonest], job.mixes, time)
+  require delays.could_follow(job, below, soonest),
+    overloads(job, below, put_off(soonest, time), tie)
+
+  claim delays.holds_up(job, below, soonest.delivery, tie, time + 1)
+
+  prove rules.sets_by_its_curves(job, put_off(soonest, time))
+
+  delays.sooner_is_no_safer(job, below, put_off(soonest, time), tie)
+}

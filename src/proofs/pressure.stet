@@ -41,9 +41,15 @@ proof fn same_load(
 
   claim total_on(tie, bands) == physics.load(tie, mixes, layers, time)
 
+  spec pushes = range_list(0, layers.size).map(at => physics.push(tie, mixes, layers, at, time))
+  prove every at in 0..lowest { pushes[at] == 0 }
+  prove pushes[..lowest].sum() == 0
   prove every at, band in bands {
     band.exact_push(tie) == physics.push(tie, mixes, layers, lowest + at, time)
   }
+
+  prove pushes[lowest..] == bands.map(band => band.exact_push(tie))
+  prove pushes.sum() == bands.sum(band => band.exact_push(tie))
 }
 
 // No millimeter of a band pushes harder than this, which keeps the sums from overflowing.
