@@ -2,7 +2,7 @@
 
 import ./src/job { Job, Problem }
 import ./src/layer { Layer, Seam, find_seams }
-import ./src/ordering { Load, OrderEnding, add_loads, find_ending }
+import ./src/ordering { Load, OrderEnding, add_loads, find_ending, has_loads }
 import ./src/peak { Peak, find_peaks, is_peak }
 import ./src/physics { load_fades }
 import ./src/pressure { tie_loads }
@@ -10,7 +10,7 @@ import ./src/rules
 import ./src/schedule { Leftover, Pause, Schedule }
 import ./src/supply { Supply }
 import ./src/units { Newtons, Time, Volume }
-import ./src/validity { is_tied, is_valid }
+import ./src/validity { is_tied, is_valid, is_valid_supply }
 
 pub type Ending =
   | full
@@ -194,6 +194,20 @@ pub type Order { plan: Plan, loads: List<Load>, ending: OrderEnding }
 
 // Works out the loads that are to follow the job's own deliveries, if it has any.
 export fn Order.new(job: Job, supply: Supply) -> Order fails Problem {
+  claim never panics
+  claim terminates
+  claim succeeds == (is_valid(job) and is_valid_supply(supply, job.mixes))
+
+  // Each load can be sent, starts on arrival and goes in.
+  claim if succeeds {
+    has_loads(result.plan().schedule, job, supply, result.loads())
+  }
+
+  // An order is complete just when it fills the form.
+  claim if succeeds {
+    (result.ending() is :complete) == (result.plan().unfilled() == 0)
+  }
+
   job.validate()
   supply.validate(job.mixes)
 

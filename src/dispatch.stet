@@ -1,5 +1,6 @@
 // When the pump, the trucks and the plant are ready for another load, and which truck takes it.
 
+import ./promises { is_back }
 import ./schedule { Schedule }
 import ./supply { Supply }
 
@@ -20,10 +21,21 @@ pub data Slot { time: Int, held_by: Constraint }
 // Since when something has been ready, if it has never been in use.
 const always_ready = Int.min_value()
 
+// The pump, a truck and the plant are all ready for a load that's mixed at `time`.
+pub spec fn is_ready(planned: Schedule, given: Supply, time: Int) -> Bool {
+  earlier = planned.job.deliveries
+  (every each in planned.layers { each.ends_at <= time + given.drive })
+    and (any truck in given.trucks { is_back(earlier, planned.layers, given, truck, time) })
+    and given.opens_at <= time
+    and every each in earlier { each.mixed_at + given.gap <= time }
+}
+
 // Returns the first slot for a load after a schedule's deliveries, leaving aside the ties and the
 // plant's closing time.
 pub fn first_slot(planned: Schedule, given: Supply) -> Slot {
   proved require given.trucks.size > 0
+
+  claim is_ready(planned, given, result.time)
 
   pump = if planned.layers.last() is some(newest) {
     newest.ends_at - given.drive
@@ -41,13 +53,31 @@ pub fn first_slot(planned: Schedule, given: Supply) -> Slot {
 
 // Returns the first of the supply's trucks that's back at `time`.
 pub fn truck_for(planned: Schedule, given: Supply, time: Int) -> Int? {
+  claim if result is some(truck) {
+    given.trucks.has(truck) and is_back(planned.job.deliveries, planned.layers, given, truck, time)
+  } else {
+    not is_ready(planned, given, time)
+  }
+
   given.trucks.first_where(number => back_at(planned, given, number) <= time)
 }
 
 // Returns when a truck has returned from all of its trips, which may be listed in any order.
 fn back_at(planned: Schedule, given: Supply, truck: Int) -> Int {
+  claim every time: Int {
+    if time >= always_ready {
+      (result <= time) == is_back(planned.job.deliveries, planned.layers, given, truck, time)
+    }
+  }
+
   var back = always_ready
   for at, delivery in planned.job.deliveries {
+    invariant every time: Int {
+      if time >= always_ready {
+        (back <= time) == is_back(planned.job.deliveries[..at], planned.layers, given, truck, time)
+      }
+    }
+
     if delivery.truck == truck { back = max(back, leaves_at(planned, at) + given.return_trip) }
   }
 
@@ -57,6 +87,14 @@ fn back_at(planned: Schedule, given: Supply, truck: Int) -> Int {
 // A truck waits its turn behind the earlier ones, even if it then places nothing.
 fn leaves_at(planned: Schedule, delivery: Size) -> Int {
   proved require delivery < planned.job.deliveries.size
+
+  claim planned.job.deliveries[delivery].arrives_at <= result <= 1_000_000_000_000
+  claim every each in planned.layers {
+    if each.delivery <= delivery { each.ends_at <= result }
+  }
+
+  claim result == planned.job.deliveries[delivery].arrives_at
+    or any each in planned.layers { each.delivery <= delivery and each.ends_at == result }
 
   arrival = planned.job.deliveries[delivery].arrives_at
   poured = planned.layers.partition_point(each => each.delivery <= delivery)

@@ -6,6 +6,7 @@ import ./delays { could_follow, had_to_leave, is_timely, ready_at }
 import ./form { room_below, room_grows }
 import ./job { Delivery, DeliveryTime, Job, LitersPerHour }
 import ./layer { Layer, is_stacked, lowest_reached, surface }
+import ./physics
 import ./rules
 import ./units { Length, Time, Volume, liter }
 import ./validity { is_valid, is_valid_delivery }
@@ -109,11 +110,39 @@ pub spec fn Schedule.is_settled(self) -> Bool {
     and every each in @layers { each.delivery < @leftovers.size }
 }
 
+// It has all of `before`'s layers and leftovers, and any other layers are from later deliveries.
+pub spec fn Schedule.continues(self, before: Schedule) -> Bool {
+  before.layers.size <= @layers.size
+    and before.leftovers.size <= @leftovers.size
+    and before.pauses.size <= @pauses.size
+    and (every at, each in before.layers { @layers[at] == each })
+    and (every at in before.layers.size..@layers.size {
+      @layers[at].delivery >= before.leftovers.size
+    })
+    and every at, leftover in before.leftovers { @leftovers[at] == leftover }
+}
+
 // Adds a delivery to the end of the job and pours it, and returns why its truck leaves.
 pub fn Schedule.add(edit self, source: Delivery) -> Departure {
   proved require @is_settled() and is_valid_delivery(source, @job.mixes)
 
   claim @is_settled() and delays.is_extended(old @job, @job) and @job.deliveries.last() == source
+
+  claim @form_volume == old @form_volume and @continues(old self)
+  claim @leftovers.last() is some(left)
+    and @placed == old @placed + source.volume - left.volume
+    and match result {
+      :emptied => left.volume == 0
+      :form_full => @placed == @form_volume
+      else => true
+    }
+
+  // If it could have been pumped in time, it only gets too old by pausing.
+  claim if result is :too_old and @pauses.size == (old @pauses).size {
+    max(source.arrives_at, (old @layers).last()?.ends_at else source.arrives_at)
+        + (old self).time_to_pump(source.volume)
+      > @job.workable_until(source)
+  }
 
   delivery = @expect_delivery(source)
   leftover = @unload(delivery)
@@ -195,10 +224,23 @@ pub fn Schedule.first_wait(self, source: Delivery, latest: DeliveryTime) -> Wait
   proved require (@layers.last()?.ends_at else source.arrives_at) <= source.arrives_at <= latest
   proved require @time_to_pump(source.volume) <= 100_000_000_000
 
+  claim match result {
+    :no_wait => delays.can_start(@job, @layers, source.mix, source.volume, source.arrives_at)
+    :pause(pause) => source.arrives_at < pause.until <= latest
+      and delays.can_start(@job, @layers, source.mix, source.volume, pause.until)
+    :too_long(_) => true
+  }
+
   var trial = copy self
   delivery = trial.expect_delivery(source)
   first = trial.next_layer(trial.next_portion(delivery, source.volume), source.arrives_at)
+  prove delays.is_first_layer(@job, @layers, source.mix, source.volume, first)
   wait_for(@job, @layers, first, latest)
+}
+
+// When a truck that still holds `left` would be done, if it never had to pause.
+spec fn Schedule.unpaused_end(self, delivery: Int, left: Int) -> Int {
+  ready_at(@job, @layers, delivery) + @time_to_pump(left)
 }
 
 // Places as much of a delivery as can be placed.
@@ -210,8 +252,24 @@ fn Schedule.unload(edit self, delivery: Size) -> Leftover {
   claim rules.placed_from(delivery, @layers) + result.volume == @job.deliveries[delivery].volume
   claim had_to_leave(@job, @layers, delivery, result.reason)
 
+  claim @continues(old self) and @form_volume == old @form_volume
+  claim @placed == old @placed + @job.deliveries[delivery].volume - result.volume
+  claim if result.reason is :emptied { result.volume == 0 }
+  claim if result.reason is :form_full { @placed == @form_volume }
+  claim if result.reason is :too_old and @pauses.size == (old @pauses).size {
+    (old self).unpaused_end(delivery, @job.deliveries[delivery].volume)
+      > @job.workable_until(@job.deliveries[delivery])
+  }
+
   var left = @job.deliveries[delivery].volume
   while left > 0 {
+    invariant @continues(old self)
+      and @placed == old @placed + @job.deliveries[delivery].volume - left
+    invariant if @pauses.size == (old @pauses).size {
+      @unpaused_end(delivery, left)
+        == (old self).unpaused_end(delivery, @job.deliveries[delivery].volume)
+    }
+
     // All of the load is either in the form or in the truck.
     invariant rules.placed_from(delivery, @layers) + left == @job.deliveries[delivery].volume
 
@@ -304,6 +362,16 @@ fn Schedule.place(edit self, portion: Portion) -> Departure? {
       and @layers == old @layers + [added]
       and added.delivery == portion.delivery
       and added.volume == portion.volume
+  }
+
+  spec unpaused = ready_at(old @job, old @layers, portion.delivery)
+    + rules.pumping_time(portion.volume, old @job.crew.pump_rate)
+  claim @pauses.size >= (old @pauses).size
+  claim if result is some(reason) {
+    reason is :would_overload(_)
+      or (reason is :too_old and unpaused > @job.workable_until(@job.deliveries[portion.delivery]))
+  } else {
+    @pauses.size > (old @pauses).size or @layers.last()?.ends_at == unpaused
   }
 
   source = @job.deliveries[portion.delivery]
