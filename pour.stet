@@ -203,6 +203,11 @@ export fn Order.new(job: Job, supply: Supply) -> Order fails Problem {
     has_loads(result.plan().schedule, job, supply, result.loads())
   }
 
+  // Its plan is the one that the job gets with those loads as ordinary deliveries.
+  claim if succeeds {
+    if Plan.new(result.plan().schedule.job) returns ordinary { ordinary == result.plan() }
+  }
+
   // An order is complete just when it fills the form.
   claim if succeeds {
     (result.ending() is :complete) == (result.plan().unfilled() == 0)

@@ -4,7 +4,7 @@ import ./delays { is_extended }
 import ./dispatch { Constraint, Slot, first_slot, is_ready, truck_for }
 import ./job { Delivery, Job }
 import ./promises { can_be_sent, goes_in }
-import ./schedule { Schedule, starts_on_arrival }
+import ./schedule { Schedule, starts_on_arrival, stays_ordinary }
 import ./supply { PlantTime, Supply, latest_closing }
 import ./units { Volume }
 import ./validity { is_valid_supply }
@@ -35,6 +35,7 @@ spec fn Trial.follows(self, planned: Schedule, given: Supply) -> Bool {
   @schedule.is_settled()
     and is_extended(planned.job, @schedule.job)
     and @schedule.job.deliveries.last() == @load.delivery
+    and (if planned.is_ordinary() { @schedule.is_ordinary() })
     and @schedule.continues(planned)
     and @schedule.form_volume == planned.form_volume
     and @schedule.placed > planned.placed
@@ -56,10 +57,12 @@ pub fn add_loads(edit planned: Schedule, given: Supply) -> List<Load> {
   proved require can_order(planned, given)
 
   claim planned.is_settled() and has_loads(planned, old planned.job, given, result)
+  claim if (old planned).is_ordinary() { planned.is_ordinary() }
 
   var loads = List<Load>()
   while planned.placed < planned.form_volume {
     invariant planned.is_settled() and has_loads(planned, old planned.job, given, loads)
+    invariant if (old planned).is_ordinary() { planned.is_ordinary() }
     decreases planned.form_volume - planned.placed
 
     largest = largest_load(planned, given, given.closes_at) else break
@@ -138,6 +141,7 @@ fn try_load(
     :emptied | :form_full => {
       prove schedule.layers.size > planned.layers.size
       prove schedule.layers[..planned.layers.size] == planned.layers
+      proof stays_ordinary(planned, schedule, load.delivery)
       proof starts_on_arrival(schedule, planned.layers.size)
       Trial { load, schedule }
     }

@@ -90,6 +90,7 @@ pub fn Schedule.new(job: Job) -> Schedule {
   proved require is_valid(job)
 
   claim result.job == job and result.leftovers.size == job.deliveries.size and result.is_settled()
+  claim result.is_ordinary()
 
   form_volume = Int(form.volume_below(job.sections, form.height(job.sections)))
   var schedule = Schedule { job: Job { ..job, deliveries: [] }, form_volume }
@@ -97,8 +98,12 @@ pub fn Schedule.new(job: Job) -> Schedule {
     invariant schedule.is_settled()
       and schedule.job == Job { ..job, deliveries: schedule.job.deliveries }
     invariant schedule.job.deliveries == job.deliveries[..at]
+    invariant schedule.is_ordinary()
 
+    spec before = schedule
     _ = schedule.add(delivery)
+    prove followed_by(before, delivery) == schedule
+    proof stays_ordinary(before, schedule, delivery)
   }
 
   schedule
@@ -108,6 +113,15 @@ pub fn Schedule.new(job: Job) -> Schedule {
 pub spec fn Schedule.is_settled(self) -> Bool {
   @leftovers.size == @job.deliveries.size
     and every each in @layers { each.delivery < @leftovers.size }
+}
+
+// It's what comes of adding its job's deliveries to an empty form, so only one schedule of a job
+// is.
+pub spec fn Schedule.is_ordinary(self) -> Bool {
+  replayed(
+    Schedule { job: Job { ..@job, deliveries: [] }, form_volume: @form_volume },
+    @job.deliveries,
+  ) == self
 }
 
 // It has all of `before`'s layers and leftovers, and any other layers are from later deliveries.

@@ -69,3 +69,31 @@ pub proof fn starts_on_arrival(planned: Schedule, at: Int) {
       or own.starts_at == source.arrives_at
   }
 }
+
+spec fn replayed(empty: Schedule, deliveries: [Delivery]) -> Schedule? {
+  last = deliveries.last() else return empty
+  before = try replayed(empty, deliveries[..deliveries.size - 1])
+  if before.is_settled() and is_valid_delivery(last, before.job.mixes) {
+    followed_by(before, last)
+  } else {
+    none
+  }
+}
+
+// A claim can't call `add` itself, since that edits its schedule.
+pub fn followed_by(planned: Schedule, source: Delivery) -> Schedule? {
+  proved require planned.is_settled() and is_valid_delivery(source, planned.job.mixes)
+
+  var next = copy planned
+  _ = next.add(source)
+  next
+}
+
+pub proof fn stays_ordinary(before: Schedule, after: Schedule, source: Delivery) {
+  require before.is_settled(), is_valid_delivery(source, before.job.mixes)
+  require followed_by(before, source) == after
+
+  claim if before.is_ordinary() { after.is_ordinary() }
+
+  prove after.job.deliveries[..after.job.deliveries.size - 1] == before.job.deliveries
+}
