@@ -72,12 +72,6 @@ fn back_at(planned: Schedule, given: Supply, truck: Int) -> Int {
 
   var back = always_ready
   for at, delivery in planned.job.deliveries {
-    invariant every time: Int {
-      if time >= always_ready {
-        (back <= time) == is_back(planned.job.deliveries[..at], planned.layers, given, truck, time)
-      }
-    }
-
     if delivery.truck == truck { back = max(back, leaves_at(planned, at) + given.return_trip) }
   }
 

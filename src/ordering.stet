@@ -62,7 +62,6 @@ pub fn add_loads(edit planned: Schedule, given: Supply) -> List<Load> {
   var loads = List<Load>()
   while planned.placed < planned.form_volume {
     invariant planned.is_settled() and has_loads(planned, old planned.job, given, loads)
-    invariant if (old planned).is_ordinary() { planned.is_ordinary() }
     decreases planned.form_volume - planned.placed
 
     largest = largest_load(planned, given, given.closes_at) else break

@@ -100,10 +100,7 @@ pub fn Schedule.new(job: Job) -> Schedule {
     invariant schedule.job.deliveries == job.deliveries[..at]
     invariant schedule.is_ordinary()
 
-    spec before = schedule
     _ = schedule.add(delivery)
-    prove followed_by(before, delivery) == schedule
-    proof stays_ordinary(before, schedule, delivery)
   }
 
   schedule
@@ -115,8 +112,7 @@ pub spec fn Schedule.is_settled(self) -> Bool {
     and every each in @layers { each.delivery < @leftovers.size }
 }
 
-// It's what comes of adding its job's deliveries to an empty form, so only one schedule of a job
-// is.
+// It's what comes of adding its job's deliveries to an empty form. Each job has just one of these.
 pub spec fn Schedule.is_ordinary(self) -> Bool {
   replayed(
     Schedule { job: Job { ..@job, deliveries: [] }, form_volume: @form_volume },
@@ -217,7 +213,6 @@ pub fn Schedule.can_pump_within(self, volume: Volume, seconds: Int) -> Bool {
   goal = @placed + min(volume, @form_volume - @placed)
   var placed = @placed, spare = seconds
   while placed < goal and spare >= 0 {
-    invariant @placed <= placed <= goal
     invariant spare - rules.unpaused_time(@job.sections, @job.crew, placed, goal - placed)
       == seconds - @time_to_pump(volume)
     decreases goal - placed
@@ -305,9 +300,7 @@ fn Schedule.next_portion(self, delivery: Size, left: Volume) -> Portion {
 
   claim result.delivery == delivery and result.volume <= left and @can_take(result)
 
-  prove surface(@layers) == form.lowest_level_for(@job.sections, @placed) by {
-    room_grows(@job.sections, form.lowest_level_for(@job.sections, @placed), surface(@layers) - 1)
-  }
+  prove surface(@layers) == form.lowest_level_for(@job.sections, @placed)
 
   Portion { delivery, volume: layer_volume(@job, @placed, min(left, @form_volume - @placed)) }
 }

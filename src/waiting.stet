@@ -43,7 +43,6 @@ pub fn wait_for(job: Job, below: [Layer], soonest: Layer, latest: Time) -> Wait 
   var layers = below + [soonest]
   var wait = Wait.no_wait, start = soonest.starts_at, safe = 0
   while first_overloaded(job.ties[safe..], job.mixes, layers, start) is some(next) {
-    invariant soonest.starts_at <= start <= latest and safe <= job.ties.size
     invariant layers == below + [put_off(soonest, start)]
     invariant every each in job.ties[..safe] {
       physics.load(each, job.mixes, layers, start) <= each.capacity
@@ -100,7 +99,8 @@ fn first_safe_start(tie: Tie, mixes: [Mix], edit layers: List<Layer>, latest: Ti
   var too_soon = early.starts_at, until = latest
   while until - too_soon > 1 {
     invariant early.starts_at <= too_soon < until <= latest
-    invariant layers.size == top + 1 and layers[..top] == below
+
+    // The tie is overloaded by a start at `too_soon`, and not by one at `until`.
     invariant physics.load(tie, mixes, below + [put_off(early, too_soon)], too_soon) > tie.capacity
     invariant physics.load(tie, mixes, below + [put_off(early, until)], until) <= tie.capacity
 
@@ -129,8 +129,6 @@ pub proof fn rules_out_sooner(job: Job, below: [Layer], soonest: Layer, time: Ti
     overloads(job, below, put_off(soonest, time), tie)
 
   claim delays.holds_up(job, below, soonest.delivery, tie, time + 1)
-
-  prove rules.sets_by_its_curves(job, put_off(soonest, time))
 
   delays.sooner_is_no_safer(job, below, put_off(soonest, time), tie)
 }

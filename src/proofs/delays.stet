@@ -34,9 +34,6 @@ pub proof fn layer_ignores_later(job: Job, longer: Job, below: [Layer], own: Lay
   claim rules.sets_by_its_curves(job, own) == rules.sets_by_its_curves(longer, own)
   claim rules.is_placed_in_time(job, own) == rules.is_placed_in_time(longer, own)
   claim could_follow(job, below, own) == could_follow(longer, below, own)
-
-  prove rules.even_portion(job, below, own.delivery)
-    == rules.even_portion(longer, below, own.delivery)
 }
 
 pub proof fn pause_ignores_later(job: Job, longer: Job, layers: [Layer], pause: Pause) {
@@ -44,15 +41,6 @@ pub proof fn pause_ignores_later(job: Job, longer: Job, layers: [Layer], pause: 
   require every each in layers { each.delivery < job.deliveries.size }
 
   claim is_needed(pause, longer, layers)
-
-  below = layers[..pause.before_layer]
-  prove every trial: Layer {
-    if trial.delivery < job.deliveries.size {
-      could_follow(job, below, trial) == could_follow(longer, below, trial)
-    }
-  } by {
-    layer_ignores_later(job, longer, below, trial)
-  }
 }
 
 pub proof fn leaving_ignores_later(
@@ -66,10 +54,7 @@ pub proof fn leaving_ignores_later(
 
   claim had_to_leave(longer, below, delivery, reason)
 
-  prove 0 <= delivery < job.deliveries.size
   prove every trial: Layer {
     is_timely(job, below, delivery, trial) == is_timely(longer, below, delivery, trial)
-  } by {
-    if trial.delivery == delivery { layer_ignores_later(job, longer, below, trial) }
   }
 }

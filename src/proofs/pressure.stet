@@ -44,9 +44,6 @@ proof fn same_load(
   spec pushes = range_list(0, layers.size).map(at => physics.push(tie, mixes, layers, at, time))
   prove every at in 0..lowest { pushes[at] == 0 }
   prove pushes[..lowest].sum() == 0
-  prove every at, band in bands {
-    band.exact_push(tie) == physics.push(tie, mixes, layers, lowest + at, time)
-  }
 
   prove pushes[lowest..] == bands.map(band => band.exact_push(tie))
   prove pushes.sum() == bands.sum(band => band.exact_push(tie))

@@ -1,4 +1,5 @@
-// Shows that the planner's arithmetic agrees with rules.stet, and that its volumes add up.
+// Shows that the planner's arithmetic agrees with rules.stet, that its volumes add up, and what
+// becomes of a delivery that's added to a schedule.
 
 part of schedule
 
@@ -42,10 +43,7 @@ pub proof fn starts_on_arrival(planned: Schedule, at: Int) {
   prove rules.placed_from(own.delivery, below) == 0
   prove could_follow(job, below, own) and own.starts_at >= source.arrives_at
   prompt = waiting.put_off(own, source.arrives_at)
-  prove rules.sets_by_its_curves(job, prompt)
   prove could_follow(job, below, prompt)
-  prove delays.is_first_layer(job, below, source.mix, source.volume, prompt)
-  prove is_stacked(below + [prompt])
   prove every safe: Layer {
     if delays.is_first_layer(job, below, source.mix, source.volume, safe)
         and safe.starts_at == source.arrives_at {
@@ -63,7 +61,6 @@ pub proof fn starts_on_arrival(planned: Schedule, at: Int) {
     }
   }
 
-  prove rules.ties_hold(job, below + [prompt], source.arrives_at)
   prove every tie: Int {
     not delays.holds_up(job, below, own.delivery, tie, own.starts_at)
       or own.starts_at == source.arrives_at
@@ -94,6 +91,4 @@ pub proof fn stays_ordinary(before: Schedule, after: Schedule, source: Delivery)
   require followed_by(before, source) == after
 
   claim if before.is_ordinary() { after.is_ordinary() }
-
-  prove after.job.deliveries[..after.job.deliveries.size - 1] == before.job.deliveries
 }
