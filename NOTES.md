@@ -35,7 +35,7 @@
 - A load that equals a tie's capacity isn't an overload. If several ties would be overloaded, the first in the list is named.
 
 ### Layers, pauses and halts
-- Deliveries are poured one at a time in the order that they're listed, even if a later one arrives first. Their times are taken as given, even if a pause keeps a truck on site until after its next load is mixed.
+- Deliveries are poured one at a time in the order that they're listed, even if a later one arrives first. The times of a job's own are taken as given, even if a pause keeps a truck on site until after its next load is mixed.
 - A truckload is split into the fewest layers that are no deeper than `max_layer_depth`, and of equal depth to within a millimeter.
 - A layer is never made thinner to get it past a tie or in before a deadline, and an earlier one is never held back for its sake. So rule 5 is judged by the even split, with each layer as early as it can be.
 - The pour pauses if waiting makes a layer safe while its concrete is still workable. Otherwise the rest of that truckload is sent away at once, and the next truck is tried.

@@ -1,17 +1,18 @@
 # pour
-A library that plans the pour of a tall concrete wall, for a planning program in C. You give it the wall's sections, its ties, each mix's setting curves and the deliveries. It places each truckload in layers, as early as the ties allow, and returns the tie loads, the pauses, and the seams where a layer set before it was covered.
+A library that plans the pour of a tall concrete wall, for a planning program in C. You give it the wall's sections, its ties, each mix's setting curves and the deliveries. It places each truckload in layers, as early as the ties allow, and returns the tie loads, the pauses, and the seams where a layer set before it was covered. It can also work out the deliveries for you, as an order for the plant.
 
 Its answers are only as good as the curves, and don't replace a formwork design. NOTES.md lists what the model assumes. It has these limits:
 - The vibrator counts as loosening every layer within its reach, even one that has set. So loads are overstated where the layer below is really hard, as on a second day's pour.
 - A section that ends below its neighbor needs a lid. An open step would spill.
-- Nothing checks that a truck is back before its next load is mixed.
+- For deliveries that you give, nothing checks that a truck is back before its next load is mixed.
 
 ## Build it and try it
 
     stet build --lib c pour.stet -o dist/c
     cc -O2 -iquote dist/c hosts/c/planner.c dist/c/libpour.a -pthread -o dist/planner
-    dist/planner 3     # concrete at 3 °C needs six pauses
-    dist/planner 32    # at 32 °C it needs none, but a late truck leaves a seam
+    dist/planner 3            # concrete at 3 °C needs six pauses
+    dist/planner 32           # at 32 °C it needs none, but a late truck leaves a seam
+    dist/planner --order 3    # what to order at 3 °C, and its pour sheet
 
 To ship it, write `stet release` for `stet build`. That proves the claims first, and until then the header lists them as not proved.
 
@@ -70,6 +71,64 @@ A job that doesn't make sense, such as one with a band of wall that no tie holds
 
 A wall of 1,000 layers and 10,000 ties takes about 2 seconds and 14 MB. The time grows faster than the layers do, so 10,000 of them take over a minute.
 
+## Work out an order
+`pour_Order_new` takes a job and a supply, and adds loads until the form is full. Each is the largest that will go in, mixed as early as it can be without waiting on site to start. The job's own deliveries come first, so to reorder in mid-pour, list those that are already mixed. NOTES.md has the exact rules.
+
+```c
+#include "pour.h"
+#include <stdio.h>
+
+#define ONE(item) {.data = &(item), .size = 1}
+
+int main(void) {
+  pour_Section wall = {.bottom = 0, .top = 2000, .length = 4000, .thickness = 250};
+  pour_Tie tie = {.bottom = 0, .top = 2000, .width = 1000, .capacity = 42500};
+  pour_StiffeningPoint stiff = {.age = 4 * 3600, .share = 0};
+  pour_WarmthPoint mild = {.temperature = 20, .pace = 1000};
+  pour_Mix mix = {.unit_weight = 25000, .stiffening = ONE(stiff), .warmth = ONE(mild),
+                  .workable_for = 90 * 60, .sets_after = 4 * 3600};
+  pour_Job job = {.sections = ONE(wall), .ties = ONE(tie), .mixes = ONE(mix),
+                  .crew = {.max_layer_depth = 1000, .pump_rate = 10000, .vibrator_reach = 0}};
+
+  int64_t trucks[] = {7, 8};
+  pour_Supply supply = {.mix = 0, .temperature = 20, .trucks = {.data = trucks, .size = 2},
+                        .truck_volume = pour_from_liters(1000), .step = pour_from_liters(250),
+                        .drive = 10 * 60, .return_trip = 15 * 60,
+                        .opens_at = 0, .closes_at = 10 * 3600, .gap = 2 * 60};
+
+  pour_OrderOrProblem order;
+  if (pour_TRY(NULL, order = pour_Order_new(&job, &supply)) != pour_RETURNED) return 1;
+  if (order.kind == pour_OrderOrProblem_failed) return 1;
+  if (pour_Order_ending(&order.ok).kind != pour_OrderEnding_complete) puts("This falls short!");
+
+  pour_LoadSlice loads = pour_Order_loads(&order.ok);
+  for (size_t at = 0; at < loads.size; at++) {
+    pour_Delivery load = loads.data[at].delivery;
+    printf("Mix %g liters at minute %g\n", load.volume / 1e6, load.mixed_at / 60.0);  // 0 and 54
+  }
+
+  pour_drop_Order(&order.ok);
+}
+```
+
+| Call | It returns |
+|-|-|
+| `pour_Order_loads` | Each load's `delivery`, and in `held_by`, what keeps it from being mixed a second sooner: the `pump`, a `truck`, the `plant` or a `tie`. The slice lasts until the order is dropped |
+| `pour_Order_ending` | The first of these that applies: the order is `complete`, the plant `closed` too soon for another load, a load of one step would be `too_old` whatever the ties could take, or a tie `halted` it. The loads so far are kept |
+| `pour_Order_plan` | The plan of the job with the loads after its own deliveries. Call it as `pour_Order_plan(&order.ok, &plan)`, and free that copy with `pour_drop_Plan` |
+
+A supply that doesn't make sense fails with a `pour_Problem`, as a job does. A number outside these ranges stops the call:
+
+| Field | Range |
+|-|-|
+| `step` | At least 1 mm³ |
+| `truck_volume` | Not negative. It's refused unless it's from 1 to 1,000 steps |
+| `drive`, `return_trip`, `gap` | 0 to 100,000,000 s |
+| `opens_at`, `closes_at` | Within 99,900,000,000 s of 0, so Unix time will do |
+| `mix`, `temperature`, `trucks` | As for a delivery: a position in the job's mixes, −100 to 100 °C, and any numbers |
+
+An order of 100 loads, for 100 rows of ties with 32 steps to a truck, takes about 0.2 seconds, even if most sizes have to be tried. The time grows with the steps, the layers and the square of the loads: 1,000 steps to a truck take about 3 seconds, and 1,000 loads for 1,000 ties about 5. Tall ties cost more too: if all 100 hold the whole of a wall of 200 layers, 100 loads can take up to 3 seconds.
+
 ## What's proved
 A job whose numbers are in range is refused if it breaks a condition in src/validity.stet, and otherwise gives a plan. Neither planning it nor reading its loads can overflow, crash or loop forever, though a large enough job could run out of memory.
 
@@ -91,11 +150,22 @@ These hold for every plan that's returned.
 
 Pauses and halts are judged one layer at a time, so the plan isn't proved to be the best one. Thinner layers, another order of trucks or a later start for an earlier layer might avoid them.
 
+An order is refused just when its job or its supply breaks a condition in src/validity.stet, and working it out can't overflow, crash or loop forever. These hold for every order that's returned.
+- **Its plan is the one that `pour_Plan_new` gives** for the job with the loads added at the end, so all of the above holds for it.
+- **Each load starts on arrival and all goes in,** except under a step once the form is full.
+- **No load is mixed before its truck is back** from all of its earlier trips, including those among the job's own deliveries.
+- **No load is mixed when the plant can't mix it:** before opening, after closing, or sooner than the gap after any earlier delivery was mixed.
+- Each load is a whole number of steps that fits in one of the supply's trucks. It has the supply's mix and temperature, and arrives one drive after it's mixed.
+- **An order is complete just when it fills the form.**
+
+An order is chosen one load at a time, so it isn't always the quickest, and one that falls short doesn't show that every order would.
+
 ## What's only tested
 - That whole plans match a slow model that tries every second (tests/model.tests).
+- That an order has every load that it could, each the largest and earliest that the rules allow, on the first truck that's back. The same goes for what holds each load back, and which ending an incomplete order gets. They all match a slow model that tries every size at every second (tests/order_model.tests).
 - That other setting times give the same loads, pauses and halts. No claim compares two plans.
 - That a truckload goes into the fewest layers, of equal depth. The proofs only show that each layer follows the formula in src/rules.stet.
 - Which problem a refusal names, and which tie is named when several would be overloaded.
-- The C interface, `pour_from_liters`, the example above and the sample planner (hosts/c/tests.c, hosts/c/planner_tests.c and test/hosts.sh).
+- The C interface, `pour_from_liters`, the examples above, an order's speed and the sample planner (hosts/c/tests.c, hosts/c/planner_tests.c and test/hosts.sh).
 
 The ranges of numbers from C are checked on every call.

@@ -1,5 +1,5 @@
 #!/bin/sh
-# Builds the library for C, and runs the C tests, the example in README.md and the sample planner.
+# Builds the library for C, and runs the C tests, the examples in README.md and the sample planner.
 set -e
 
 stet build --lib c pour.stet -o dist/c
@@ -11,17 +11,19 @@ for name in $(sed -n 's/^export const \([a-z0-9_]*\).*/pour_\1/p' pour.stet src/
     cc -fsyntax-only -include dist/c/pour.h -x c -
 done
 
-sed -n '/^```c$/,/^```$/p' README.md | grep -v '^```' > dist/example.c
-for source in hosts/c/tests.c hosts/c/planner.c hosts/c/planner_tests.c dist/example.c; do
+awk '/^```/ { file = /c$/ ? "dist/example" ++count ".c" : ""; next } file { print > file }' README.md
+for source in hosts/c/*.c dist/example1.c dist/example2.c; do
   program=dist/$(basename "$source" .c)
   cc -O2 -Wall -Wextra -Werror -iquote dist/c "$source" dist/c/libpour.a -pthread -o "$program"
 done
 
 dist/tests
 
-printed=$(dist/example)
-if [ "$printed" != 'Wait 48 minutes' ]; then
-  printf 'the example in README.md printed:\n%s\n' "$printed" >&2
+printed=$(dist/example1 && dist/example2)
+if [ "$printed" != 'Wait 48 minutes
+Mix 1000 liters at minute 0
+Mix 1000 liters at minute 54' ]; then
+  printf 'the examples in README.md printed:\n%s\n' "$printed" >&2
   exit 1
 fi
 

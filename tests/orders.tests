@@ -166,6 +166,13 @@ test "a tie halts the order if its pause leaves one step too old, or if it stops
   expect order.loads().is_empty() and order.ending() == :halted(1)
 }
 
+test "a load names the first of the ties that it waits for longest" {
+  var job = wall(35_000)
+  weak = Tie { ..job.ties[0], capacity: 30_000 }
+  job.ties += [weak, weak, job.ties[0]]
+  expect listed(Order(job, plain_supply))[1] == (1000, 8, 1080, :tie(2))
+}
+
 test "a halt names the tie that no wait would satisfy, even if the plant has closed too" {
   var job = Job { ..wall(12_500), deliveries: [truckload(1, 1000, 0)] }
   job.ties[1].capacity = 0
