@@ -2,8 +2,8 @@
 
 import ./delays { overloads }
 import ./job { Job, Tie }
-import ./layer { Layer }
-import ./mix { Mix }
+import ./layer { Layer, is_stacked }
+import ./mix { Mix, never_softens }
 import ./physics
 import ./pressure { can_weigh, first_overloaded }
 import ./rules { ties_hold }
@@ -63,12 +63,9 @@ pub fn wait_for(job: Job, below: [Layer], soonest: Layer, latest: Time) -> Wait 
     start =
       first_safe_start(job.ties[tie], job.mixes, edit layers, latest) else return :too_long(tie)
     wait = :pause(Pause { before_layer: below.size, from: soonest.starts_at, until: start, tie })
-    prove every each in job.ties[..tie] {
-      physics.load(each, job.mixes, layers, start) <= each.capacity
-    } by {
-      physics.waiting_helps(each, job.mixes, below, sooner, put_off(soonest, start))
-    }
 
+    // The ties before this one were safe at the earlier time, and stay safe.
+    proof stay_safe(job.ties[..tie], job.mixes, below, sooner, put_off(soonest, start))
     safe = tie + 1
   }
 
@@ -100,7 +97,8 @@ fn first_safe_start(tie: Tie, mixes: [Mix], edit layers: List<Layer>, latest: Ti
   while until - too_soon > 1 {
     invariant early.starts_at <= too_soon < until <= latest
 
-    // The tie is overloaded by a start at `too_soon`, and not by one at `until`.
+    // Only the top layer moves. The tie is overloaded by a start at `too_soon`, and not at `until`.
+    invariant layers.size == top + 1 and layers[..top] == below
     invariant physics.load(tie, mixes, below + [put_off(early, too_soon)], too_soon) > tie.capacity
     invariant physics.load(tie, mixes, below + [put_off(early, until)], until) <= tie.capacity
 
@@ -131,4 +129,18 @@ pub proof fn rules_out_sooner(job: Job, below: [Layer], soonest: Layer, time: Ti
   claim delays.holds_up(job, below, soonest.delivery, tie, time + 1)
 
   delays.sooner_is_no_safer(job, below, put_off(soonest, time), tie)
+}
+
+proof fn stay_safe(ties: [Tie], mixes: [Mix], below: [Layer], early: Layer, late: Layer) {
+  require physics.is_put_off(early, late), is_stacked(below + [late])
+  require every each in mixes { never_softens(each.stiffening) }
+  require every tie in ties {
+    physics.load(tie, mixes, below + [early], early.starts_at) <= tie.capacity
+  }
+
+  claim every tie in ties {
+    physics.load(tie, mixes, below + [late], late.starts_at) <= tie.capacity
+  } by {
+    physics.waiting_helps(tie, mixes, below, early, late)
+  }
 }
