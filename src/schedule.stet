@@ -95,6 +95,7 @@ pub fn Schedule.new(job: Job) -> Schedule {
   form_volume = Int(form.volume_below(job.sections, form.height(job.sections)))
   var schedule = Schedule { job: Job { ..job, deliveries: [] }, form_volume }
   for at, delivery in job.deliveries {
+    // It's a finished schedule of the same job, with just the deliveries so far.
     invariant schedule.is_settled()
       and schedule.job == Job { ..job, deliveries: schedule.job.deliveries }
     invariant schedule.job.deliveries == job.deliveries[..at]

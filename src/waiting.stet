@@ -44,6 +44,8 @@ pub fn wait_for(job: Job, below: [Layer], soonest: Layer, latest: Time) -> Wait 
   var wait = Wait.no_wait, start = soonest.starts_at, safe = 0
   while first_overloaded(job.ties[safe..], job.mixes, layers, start) is some(next) {
     invariant layers == below + [put_off(soonest, start)]
+
+    // No tie that it has passed needs another look.
     invariant every each in job.ties[..safe] {
       physics.load(each, job.mixes, layers, start) <= each.capacity
     }
@@ -97,9 +99,13 @@ fn first_safe_start(tie: Tie, mixes: [Mix], edit layers: List<Layer>, latest: Ti
   while until - too_soon > 1 {
     invariant early.starts_at <= too_soon < until <= latest
 
-    // Only the top layer moves. The tie is overloaded by a start at `too_soon`, and not at `until`.
+    // Only the top layer moves.
     invariant layers.size == top + 1 and layers[..top] == below
+
+    // The tie is overloaded by a start at `too_soon`.
     invariant physics.load(tie, mixes, below + [put_off(early, too_soon)], too_soon) > tie.capacity
+
+    // It's safe with one at `until`.
     invariant physics.load(tie, mixes, below + [put_off(early, until)], until) <= tie.capacity
 
     middle = too_soon + (until - too_soon) / 2
