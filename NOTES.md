@@ -1,8 +1,7 @@
 # Notes
 
 ## Open questions
-- Does a truck that holds 1,000 steps and a bit hold "more than 1,000"? For now it does, and is refused.
-- Which tie should `halted` name when a load of one step pauses for several, and then gets too old? For now it's the tie of the last pause.
+None.
 
 ## Rules that must always hold
 1. No tie is ever overloaded, at any moment of the suggested pour or after it, and no concrete lies at a height that no tie holds.
@@ -18,6 +17,7 @@
 11. Planned as ordinary deliveries, ordered loads start on arrival and all go in, except under a step once the form is full.
 12. No ordered load is mixed before its truck is back, or when the plant can't mix it.
 13. An order is `complete` just when it fills the form.
+14. No layer starts sooner than the changeover after a layer from another delivery has ended.
 
 ## Other rules
 ### The job
@@ -42,6 +42,12 @@
 - A plan ends as `halted` if the form isn't full, a truck was sent away for a tie's sake, and no layer was placed after that. A truck that left as too old doesn't count, even if a pause used up its time.
 - A layer has no least depth. One that's less than a millimeter deep may have the same top and bottom.
 
+### Changing trucks
+- The changeover goes by the delivery, and not by the truck's number. There's none before the pour's first layer or between the layers of one delivery, and a delivery that places nothing adds none.
+- It runs from the end of the layer below, whether or not the next truck has arrived.
+- It's ordinary work, and isn't a pause. If a tie needs a longer wait, the pause begins when the truck is there and the changeover is over.
+- Concrete goes on aging meanwhile, in the form and in the truck, and the vibrator isn't running. A load that can't outlast the changeover goes back as too old.
+
 ### Seams
 - A set is counted from mixing, and vibration doesn't delay it.
 - A seam is judged at the upper layer's start, so there's none if the lower layer sets while the upper one is being pumped.
@@ -49,11 +55,13 @@
 
 ### Orders
 - The job's own deliveries come first, and are planned as if there were no order. Loads are added after them until the form is full.
-- A load of a given size is mixed at the earliest second when the last layer will have ended by its arrival, one of the supply's trucks is back, the plant can mix it, and its first layer can start on arrival without overloading a tie. The first listed truck that's back at that second takes it.
+- A load of a given size is mixed at the earliest second when the last layer and the changeover after it will have ended by its arrival, one of the supply's trucks is back, the plant can mix it, and its first layer can start on arrival without overloading a tie. The first listed truck that's back at that second takes it.
+- A load that's mixed later for the changeover's sake is held by the `pump`.
 - The plant can mix from opening to closing, both included, and at least the gap after every earlier delivery was mixed. That includes the job's own, whatever their trucks.
-- A truck leaves at the later of its arrival and the end of the last layer from its own or an earlier delivery, even if it placed nothing. It's back once it has returned from all of its trips, and one with none is always back.
+- A truck leaves at the later of its arrival and the end of the last layer from its own or an earlier delivery, even if it placed nothing. The changeover doesn't keep it. It's back once it has returned from all of its trips, and one with none is always back.
 - A load is the largest size that, mixed at its own time, all goes in or fills the form. It may pause between its layers, but is never mixed later for the sake of any layer but its first. Seams don't affect the choice.
+- A truck that holds more than 1,000 steps is refused, even if it's only by part of a step.
 - Sizes are whole steps, from one up to what a truck holds, and never more than the fewest that would fill the form.
 - `closed` is judged with the loads so far kept, though a later closing time might have changed them too.
 - Only closing times in their range count as later ones. A tie that would hold a load up past the end of that range halts the order. If the pump, the trucks or the gap would, it's `closed`, unless it's `too_old`.
-- If the first layer of a load of one step can never start, `halted` names the first tie that no wait would satisfy. Otherwise it names the tie that the load would be sent away for, or the one that it last paused for before it got too old.
+- If the first layer of a load of one step can never start, `halted` names the first tie that no wait would satisfy. Otherwise it names the tie that the load would be sent away for, or if it pauses and then gets too old, the tie of its last pause.
