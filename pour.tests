@@ -86,6 +86,7 @@ test "numbers at the ends of their ranges give a plan" {
   job.sections = [Section { bottom: 0, top: size, length: size, thickness: size }]
   job.ties = [Tie { bottom: 0, top: size, width: size, capacity: each(0, 20_000_000_000_000) }]
   job.crew = Crew { max_layer_depth: 300_000, pump_rate: each(1, 1_000_000_000), vibrator_reach: 0 }
+  job.crew.changeover = each(0, 100_000_000)
   job.mixes = [
     Mix {
       unit_weight: 100_000,

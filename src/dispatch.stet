@@ -6,7 +6,7 @@ import ./supply { Supply }
 
 // What keeps a load from being mixed a second sooner. It's the first of these that applies.
 pub type Constraint =
-  // It would arrive before the last layer has ended.
+  // It would arrive before the last layer, and the changeover after it, have ended.
   | pump
   // None of the supply's trucks would be back.
   | truck
@@ -37,8 +37,8 @@ pub fn first_slot(planned: Schedule, given: Supply) -> Slot {
 
   claim is_ready(planned, given, result.time)
 
-  pump = if planned.layers.last() is some(newest) {
-    newest.ends_at - given.drive
+  pump = if planned.pump_ready_for(planned.job.deliveries.size) is some(ready) {
+    ready - given.drive
   } else {
     always_ready
   }

@@ -3,7 +3,7 @@
 import ./form { Section }
 import ./mix { Mix, Pace, gets_warmer, liquid, pace_at }
 import ./supply { most_steps }
-import ./units { Celsius, Height, Length, Newtons, Volume }
+import ./units { Celsius, Height, Length, Newtons, Seconds, Volume }
 import ./validity
 
 // A tie rod, which holds the patch of form face from `bottom` to `top` that's `width` wide. The
@@ -37,6 +37,9 @@ pub data Crew {
   // How far the vibrator goes below the new layer. At 0, it stays in that layer. It counts as
   // loosening every layer that it reaches, even one that has set.
   vibrator_reach: Reach,
+  // The seconds that it takes to change trucks, from the end of a layer to the earliest start of
+  // one from another delivery.
+  changeover: Seconds = 0,
 }
 
 // Throughout the library, lengths are in millimeters, heights in millimeters above the foot of the

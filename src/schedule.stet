@@ -24,7 +24,8 @@ pub type Departure =
 // What was still in a truck when it left.
 pub data Leftover { volume: Volume, reason: Departure }
 
-// A wait with the truck and the pump both ready. `tie` would be overloaded if it were any shorter.
+// A wait with the truck there and the pump ready, so it begins after any changeover. `tie` would be
+// overloaded if it were any shorter.
 pub data Pause { before_layer: Size, from: Time, until: Time, tie: Size }
 
 // The part of a delivery that's to become the next layer.
@@ -199,6 +200,13 @@ fn Schedule.expect_delivery(edit self, source: Delivery) -> Size {
   }
 
   @leftovers.size
+}
+
+// Returns when the pump can start on a delivery's next layer, whether or not its truck has arrived.
+// That's none before the pour's first layer.
+pub fn Schedule.pump_ready_for(self, delivery: Size) -> Int? {
+  newest = try @layers.last()
+  if newest.delivery == delivery { newest.ends_at } else { newest.ends_at + @job.crew.changeover }
 }
 
 // The seconds that it takes to empty a truck that holds `volume`, or fill the form, with no pause.
@@ -382,8 +390,8 @@ fn Schedule.place(edit self, portion: Portion) -> Departure? {
     @pauses.size > (old @pauses).size or @layers.last()?.ends_at == unpaused
   }
 
-  source = @job.deliveries[portion.delivery]
-  ready = max(source.arrives_at, @layers.last()?.ends_at else source.arrives_at)
+  arrival = @job.deliveries[portion.delivery].arrives_at
+  ready = max(arrival, @pump_ready_for(portion.delivery) else arrival)
   last_chance = @last_chance(portion)
   if last_chance < ready { return :too_old }
 

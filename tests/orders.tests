@@ -135,6 +135,40 @@ test "a load can be mixed as the plant closes, and be a thousand steps" {
   expect listed(order) == [(1000, 7, 0, :plant)] and order.ending() == :closed
 }
 
+fn slow_to_change(capacity: Int, changeover: Int) -> Job {
+  var job = wall(capacity)
+  job.crew.changeover = changeover
+  job
+}
+
+test "a load is mixed to arrive as the changeover ends, however long that is" {
+  changeover = each(1, 300, 20_000)
+  order = Order(slow_to_change(50_000, changeover), plain_supply)
+  truck = if changeover < 1500 { 8 } else { 7 }
+  expect listed(order) == [(1000, 7, 0, :plant), (1000, truck, 360 + changeover, :pump)]
+  expect order.plan().layers().map(each => each.starts_at) == [600, 960 + changeover]
+  expect order.ending() == :complete and order.plan().pauses().is_empty()
+}
+
+test "a tie only holds a load back if it needs longer than the changeover" {
+  expect listed(Order(slow_to_change(30_000, 719), plain_supply))[1] == (1000, 8, 1080, :tie(0))
+  expect listed(Order(slow_to_change(30_000, 720), plain_supply))[1] == (1000, 8, 1080, :pump)
+}
+
+test "a truck drives back during the changeover, and needs one before its own next load" {
+  supply = Supply { ..plain_supply, trucks: [7] }
+  expect listed(Order(slow_to_change(50_000, 1499), supply))[1] == (1000, 7, 1860, :truck)
+  expect listed(Order(slow_to_change(50_000, 1501), supply))[1] == (1000, 7, 1861, :pump)
+}
+
+test "an order is closed if the changeover holds a load up past closing time" {
+  job = slow_to_change(50_000, 300)
+  expect Order(job, Supply { ..plain_supply, closes_at: 660 }).ending() == :complete
+
+  order = Order(job, Supply { ..plain_supply, closes_at: 659 })
+  expect listed(order) == [(1000, 7, 0, :plant)] and order.ending() == :closed
+}
+
 test "a bad job is refused before a bad supply" {
   no_trucks = Supply { ..plain_supply, trucks: [] }
   expect Order(wall(50_000), no_trucks) fails :no_trucks
@@ -197,6 +231,7 @@ test "numbers at the ends of their ranges give an order" {
   job.sections = [Section { bottom: 0, top: size, length: size, thickness: size }]
   job.ties = [Tie { bottom: 0, top: size, width: size, capacity: each(0, 20_000_000_000_000) }]
   job.crew = Crew { max_layer_depth: 300_000, pump_rate: each(1, 1_000_000_000), vibrator_reach: 0 }
+  job.crew.changeover = each(0, 100_000_000)
   job.mixes = [
     Mix {
       unit_weight: 100_000,
