@@ -30,6 +30,8 @@ pub data Site {
   leftovers: List<Leftover> = [],
   // The tie that a truck was last sent away for, unless a lift has been added since.
   halted_by: Size? = none,
+  // The truck that's being unloaded has placed a lift, so it's already at the pump.
+  is_backed_up: Bool = false,
 }
 
 // Returns the volume of each millimeter of the form.
@@ -110,7 +112,10 @@ fn Site.add_lift(edit self, truck: Delivery, volume: Int, top: Int) -> Departure
   while (sets - truck.mixed_at) * pace < mix.sets_after * 1000 { sets += 1 }
 
   pumping = (volume * 3600).ceil_div(@job.crew.pump_rate * 1_000_000)
-  ready = max(truck.arrives_at, @lifts.last()?.rests_from else Int.min_value())
+  changeover = if @is_backed_up { 0 } else { @job.crew.changeover }
+  var ready: Int = truck.arrives_at
+  while @lifts.last() is some(below) and ready - below.rests_from < changeover { ready += 1 }
+
   var start = ready, blocker: Size? = none
   while (start + pumping - truck.mixed_at) * pace <= mix.workable_for * 1000 {
     rests_from = start + pumping
@@ -128,6 +133,7 @@ fn Site.add_lift(edit self, truck: Delivery, volume: Int, top: Int) -> Departure
     @history.push(lifts)
     @lifts = lifts
     @halted_by = none
+    @is_backed_up = true
     return none
   }
 
@@ -149,6 +155,7 @@ pub fn Site.next_lift(self, left: Int) -> (Int, Int) {
 }
 
 pub fn Site.unload(edit self, truck: Delivery) -> Leftover {
+  @is_backed_up = false
   var left = truck.volume
   loop {
     if left == 0 { return Leftover { volume: 0, reason: :emptied } }
@@ -204,8 +211,12 @@ fn random_mix(edit dice: random.Rng) -> Mix {
   }
 }
 
+// It's in scale with the random jobs. Each of them is tried with none too, since a changeover lets
+// the concrete stiffen, and makes waits for the ties rarer.
+pub type Changeover = Int where 1 <= it <= 40
+
 // A wall a few centimeters tall, whose concrete sets in a minute or two.
-pub fn random_job(seed: u64) -> Job {
+pub fn random_job(seed: u64, changeover: Int = 0) -> Job {
   var dice = random.new(seed)
   (step, top) = (1 + dice.below(20), 21 + dice.below(40))
   bands = [(step, top), (0, step), (dice.below(10), 10 + dice.below(12))]
@@ -233,13 +244,17 @@ pub fn random_job(seed: u64) -> Job {
     max_layer_depth: 1 + dice.below(15),
     pump_rate: 1 + dice.below(3),
     vibrator_reach: dice.below(3) * dice.below(12),
+    changeover,
   }
 
   Job { sections, ties, mixes: [random_mix(edit dice), random_mix(edit dice)], deliveries, crew }
 }
 
-test "a plan has the model's layers, pauses, seams, leftovers and ending" (seed: u64) {
-  job = random_job(seed)
+test "a plan has the model's layers, pauses, seams, leftovers and ending" (
+  seed: u64,
+  changeover: Changeover,
+) {
+  job = random_job(seed, each(0, changeover))
   (plan, site) = (Plan(job), poured(job))
   expect plan.layers().size == site.lifts.size
   for at, layer in plan.layers() {
@@ -257,8 +272,11 @@ test "a plan has the model's layers, pauses, seams, leftovers and ending" (seed:
   expect plan.ending() == site.ending()
 }
 
-test "loads at every second and their peaks match the model's, within capacity" (seed: u64) {
-  job = random_job(seed)
+test "loads at every second and their peaks match the model's, within capacity" (
+  seed: u64,
+  changeover: Changeover,
+) {
+  job = random_job(seed, each(0, changeover))
   (plan, site) = (Plan(job), poured(job))
   var peaks = List.filled(job.ties.size, Peak { load: 0, layer: none })
   for now in -70..400 {
@@ -278,8 +296,12 @@ fn apart_from_sets(plan: Plan) -> List<Layer> {
   plan.layers().map(layer => Layer { ..layer, sets_at: 0 })
 }
 
-test "setting times change no load, pause or halt" (seed: u64, delays: [u8; 2]) {
-  var job = random_job(seed)
+test "setting times change no load, pause or halt" (
+  seed: u64,
+  delays: [u8; 2],
+  changeover: Changeover,
+) {
+  var job = random_job(seed, each(0, changeover))
   plan = Plan(job)
   for at, delay in delays {
     job.mixes[at].sets_after = job.mixes[at].workable_for + 1 + delay
@@ -303,6 +325,24 @@ test "a truckload that's all used goes into the fewest layers, of equal depth" (
     expect depths.sum() > (depths.size - 1) * job.crew.max_layer_depth
     expect depths.all(one => depths.all(other => one - other <= 1))
   }
+}
+
+// Some layer starts just as a changeover ends, or has a pause that does.
+fn waits_to_change(job: Job, plan: Plan, then_pauses: Bool) -> Bool {
+  for at in 1..plan.layers().size {
+    (lower, upper) = (plan.layers()[at - 1], plan.layers()[at])
+    pause = plan.pauses().first_where(each => each.before_layer == at)
+    waited = (pause?.from else upper.starts_at) - lower.ends_at
+    if 0 < waited == job.crew.changeover and (pause is not none) == then_pauses { return true }
+  }
+
+  false
+}
+
+test "the random jobs often wait for a changeover, and pause after one" {
+  jobs = List.filled_by(1000, seed => random_job(u64(seed), 1 + seed % 10))
+  expect jobs.count(job => waits_to_change(job, Plan(job), then_pauses: false)) >= 10
+  expect jobs.count(job => waits_to_change(job, Plan(job), then_pauses: true)) >= 10
 }
 
 test "the random jobs often reach each outcome" {

@@ -6,7 +6,7 @@ import ../src/dispatch { Constraint }
 import ../src/job { Delivery, Job }
 import ../src/ordering { Load, OrderEnding }
 import ../src/supply { Supply }
-import ./model { Lift, Site, overloaded, poured, random_job }
+import ./model { Changeover, Lift, Site, overloaded, poured, random_job }
 
 // Every random mix has stopped stiffening after so many seconds.
 const longest_rest = 400
@@ -33,7 +33,7 @@ fn Book.trucks_back(self, now: Int) -> List<Int> {
 // Returns what keeps a load from being mixed now, if the plant never closes.
 fn Book.obstacle(self, first_top: Int, now: Int) -> Constraint? {
   start = now + @supply.drive
-  if @site.lifts.any(lift => lift.rests_from > start) { return :pump }
+  if @site.lifts.any(lift => lift.rests_from + @site.job.crew.changeover > start) { return :pump }
   if @trucks_back(now).is_empty() { return :truck }
   if now < @supply.opens_at or @trips.any(trip => now < trip.mixed + @supply.gap) { return :plant }
 
@@ -101,7 +101,7 @@ fn Book.ending(self) -> OrderEnding {
 
   var strong = copy @site
   for edit tie in strong.job.ties { tie.capacity = Int.max_value() }
-  pump_free = @site.lifts.last()?.rests_from else 0
+  pump_free = (@site.lifts.last()?.rests_from else 0) + @site.job.crew.changeover
   if strong.unload(@delivery(@supply.step, 0, pump_free)).reason is :too_old { return :too_old }
 
   load = @timed(@supply.step) catch halt { return halt }
@@ -122,8 +122,8 @@ fn booked(job: Job, supply: Supply) -> Book {
 }
 
 // One of the model's random jobs with its first few deliveries, and a supply to match.
-fn random_request(seed: u64) -> (Job, Supply) {
-  var dice = random.new(~seed), job = random_job(seed)
+fn random_request(seed: u64, changeover: Int = 0) -> (Job, Supply) {
+  var dice = random.new(~seed), job = random_job(seed, changeover)
   job.deliveries.truncate(dice.below(2) * dice.below(5))
 
   var trucks: List<Int> = [0, 1, 2, 3, 4]
@@ -148,8 +148,8 @@ fn random_request(seed: u64) -> (Job, Supply) {
   (job, supply)
 }
 
-test "an order has the model's loads and ending" (seed: u64) {
-  (job, supply) = random_request(seed)
+test "an order has the model's loads and ending" (seed: u64, changeover: Changeover) {
+  (job, supply) = random_request(seed, each(0, changeover))
   (order, book) = (Order(job, supply), booked(job, supply))
   expect order.loads() == book.loads
   expect order.ending() == book.ending()
@@ -157,8 +157,9 @@ test "an order has the model's loads and ending" (seed: u64) {
 
 test "planned as ordinary deliveries, loads give the order's plan, start on arrival and go in" (
   seed: u64,
+  changeover: Changeover,
 ) {
-  (job, supply) = random_request(seed)
+  (job, supply) = random_request(seed, each(0, changeover))
   order = Order(job, supply)
   whole = Job { ..job, deliveries: job.deliveries + order.loads().map(load => load.delivery) }
   plan = Plan(whole)
