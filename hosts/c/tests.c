@@ -160,6 +160,28 @@ static void a_number_out_of_range_stops_just_the_call(void) {
   assert(pour_TRY(NULL, pour_Plan_new(&job)) != pour_RETURNED);
 }
 
+// Returns when the second of two trucks that come together starts.
+static int64_t second_start(pour_Job job) {
+  job.ties.data[0].capacity = 90000;
+  job.deliveries.data[0] = truckload(7, 1, 0);
+  job.deliveries.data[1] = truckload(9, 1, 0);
+
+  pour_Plan plan = plan_of(&job);
+  pour_LayerSlice layers = pour_Plan_layers(&plan);
+  assert(layers.size == 2 && pour_Plan_pauses(&plan).size == 0);
+  int64_t start = layers.data[1].starts_at;
+  pour_drop_Plan(&plan);
+  return start;
+}
+
+static void the_next_truck_waits_for_a_changeover_unless_it_is_left_out(void) {
+  pour_Job job = small_job();
+  assert(second_start(job) == 360);
+
+  job.crew.changeover = 300;
+  assert(second_start(job) == 660);
+}
+
 // A wall 100 m tall, 100 m long and a meter thick, with a tie for each square meter.
 static void a_huge_wall_is_filled_within_its_ties(void) {
   enum { tie_count = 10000, truck_count = 1000 };
@@ -252,6 +274,24 @@ static void a_bad_supply_is_refused_with_a_reason_or_stops_the_call(void) {
   assert(strstr(pour_stopped(), "Step") != NULL);
 }
 
+static void a_changeover_out_of_range_stops_a_plan_or_an_order(void) {
+  pour_Job job = small_job();
+  pour_Supply supply = small_supply();
+  int64_t changeovers[] = {-1, 100000001};
+  for (int at = 0; at < 2; at++) {
+    job.crew.changeover = changeovers[at];
+    assert(pour_TRY(NULL, pour_Plan_new(&job)) != pour_RETURNED);
+    assert(strstr(pour_stopped(), "Seconds") != NULL);
+    assert(pour_TRY(NULL, pour_Order_new(&job, &supply)) != pour_RETURNED);
+    assert(strstr(pour_stopped(), "Seconds") != NULL);
+  }
+
+  job.crew.changeover = 100000000;
+  pour_Plan plan = plan_of(&job);
+  assert(pour_Plan_leftovers(&plan).data[1].reason.kind == pour_Departure_too_old);
+  pour_drop_Plan(&plan);
+}
+
 // The ties only allow four steps at a time, so each load is found after 28 larger sizes have failed.
 static void an_order_of_a_hundred_loads_takes_under_a_second(void) {
   static pour_Tie ties[100];
@@ -290,8 +330,10 @@ int main(void) {
   a_full_truckload_given_in_liters_is_all_accounted_for();
   a_bad_job_is_refused_with_a_reason();
   a_number_out_of_range_stops_just_the_call();
+  the_next_truck_waits_for_a_changeover_unless_it_is_left_out();
   a_huge_wall_is_filled_within_its_ties();
   an_order_follows_the_jobs_deliveries_and_its_plan_outlives_it();
   a_bad_supply_is_refused_with_a_reason_or_stops_the_call();
+  a_changeover_out_of_range_stops_a_plan_or_an_order();
   an_order_of_a_hundred_loads_takes_under_a_second();
 }
