@@ -1,12 +1,12 @@
 // Orders whose loads and endings are worked out by hand.
 
-import ../pour { Order }
+import ../pour { Order, Plan }
 import ../src/dispatch { Constraint }
 import ../src/form { Section }
 import ../src/job { Crew, Delivery, Job, Tie }
 import ../src/layer { Seam }
 import ../src/mix { Mix, StiffeningPoint, WarmthPoint }
-import ../src/samples { low_job, plain_supply, truckload }
+import ../src/samples { low_job, plain_job, plain_supply, truckload }
 import ../src/schedule { Leftover, Pause }
 import ../src/supply { Supply, latest_closing }
 import ../src/units { liter }
@@ -198,6 +198,22 @@ test "a tie halts the order if its pause leaves one step too old, or if it stops
   supply = Supply { ..plain_supply, drive: 4200, step: 2000 * liter, truck_volume: 2000 * liter }
   order = Order(job, supply)
   expect order.loads().is_empty() and order.ending() == :halted(1)
+}
+
+test "if one step pauses for several ties and then gets too old, the last pause's tie is named" {
+  var job = Job { ..plain_job(90_000, []), mixes: wall(0).mixes }
+  job.mixes[0].workable_for = 4000
+  job.ties[0].capacity = 30_000
+  job.ties[1].capacity = 15_000
+
+  plan = Plan(Job { ..job, deliveries: [truckload(7, 4000, 0)] })
+  expect plan.pauses().map(pause => pause.tie) == [0, 1] and plan.leftovers()[0].reason == :too_old
+
+  supply = Supply { ..plain_supply, drive: 0, step: 4000 * liter, truck_volume: 4000 * liter }
+  expect Order(job, supply).ending() == :halted(1)
+
+  job.ties.swap(0, 1)
+  expect Order(job, supply).ending() == :halted(0)
 }
 
 test "a load names the first of the ties that it waits for longest" {
