@@ -11,11 +11,13 @@ import ./rules
 import ./schedule { Departure, Pause }
 import ./validity { is_valid }
 
-// The first second at which a delivery's truck has arrived and the pump is free.
+// The first second at which a delivery's truck has arrived, the pump is free, and any changeover is
+// over.
 pub spec fn ready_at(job: Job, below: [Layer], delivery: Int) -> Int {
   source = job.deliveries.get(delivery) else return 0
   newest = below.last() else return source.arrives_at
-  max(source.arrives_at, newest.ends_at)
+  changeover = if newest.delivery == delivery { 0 } else { job.crew.changeover }
+  max(source.arrives_at, newest.ends_at + changeover)
 }
 
 // It's its truck's next layer, started at some time when the crew is ready. It may still be too

@@ -21,10 +21,13 @@ pub data Slot { time: Int, held_by: Constraint }
 // Since when something has been ready, if it has never been in use.
 const always_ready = Int.min_value()
 
-// The pump, a truck and the plant are all ready for a load that's mixed at `time`.
+// The pump, a truck and the plant are all ready for a load that's mixed at `time`. The pump is
+// ready if the changeover is over by the load's arrival.
 pub spec fn is_ready(planned: Schedule, given: Supply, time: Int) -> Bool {
   earlier = planned.job.deliveries
-  (every each in planned.layers { each.ends_at <= time + given.drive })
+  (every each in planned.layers {
+    each.ends_at + planned.job.crew.changeover <= time + given.drive
+  })
     and (any truck in given.trucks { is_back(earlier, planned.layers, given, truck, time) })
     and given.opens_at <= time
     and every each in earlier { each.mixed_at + given.gap <= time }
@@ -33,7 +36,7 @@ pub spec fn is_ready(planned: Schedule, given: Supply, time: Int) -> Bool {
 // Returns the first slot for a load after a schedule's deliveries, leaving aside the ties and the
 // plant's closing time.
 pub fn first_slot(planned: Schedule, given: Supply) -> Slot {
-  proved require given.trucks.size > 0
+  proved require planned.is_settled() and given.trucks.size > 0
 
   claim is_ready(planned, given, result.time)
 
@@ -45,7 +48,13 @@ pub fn first_slot(planned: Schedule, given: Supply) -> Slot {
 
   var truck = Int.max_value(), plant: Int = given.opens_at
   for number in given.trucks { truck = min(truck, back_at(planned, given, number)) }
-  for delivery in planned.job.deliveries { plant = max(plant, delivery.mixed_at + given.gap) }
+  for at, delivery in planned.job.deliveries {
+    // The plant is open, and the gap has passed since each delivery so far was mixed.
+    invariant given.opens_at <= plant
+      and every each in planned.job.deliveries[..at] { each.mixed_at + given.gap <= plant }
+
+    plant = max(plant, delivery.mixed_at + given.gap)
+  }
 
   time = max(pump, max(truck, plant))
   Slot { time, held_by: if time == pump { :pump } else if time == truck { :truck } else { :plant } }

@@ -43,6 +43,16 @@ pub spec fn take_turns(layers: [Layer]) -> Bool {
   }
 }
 
+// No layer starts sooner than the changeover after any layer from another delivery has ended.
+pub spec fn leave_time_to_change(crew: Crew, layers: [Layer]) -> Bool {
+  every at, upper in layers {
+    every below in 0..at {
+      layers[below].delivery == upper.delivery
+        or upper.starts_at - layers[below].ends_at >= crew.changeover
+    }
+  }
+}
+
 pub spec fn follow_the_deliveries(layers: [Layer]) -> Bool {
   every at, upper in layers {
     every below in 0..at { layers[below].delivery <= upper.delivery }

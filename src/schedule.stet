@@ -72,6 +72,7 @@ pub type Schedule {
   // No layer is placed too early or too late.
   claim every each in @layers { rules.is_placed_in_time(@job, each) }
   claim rules.take_turns(@layers) and rules.follow_the_deliveries(@layers)
+  claim rules.leave_time_to_change(@job.crew, @layers)
   claim every each in @layers { each.delivery <= @leftovers.size }
 
   // The crew never pauses for longer than a tie needs, and each wait is listed once, in order.
@@ -151,7 +152,7 @@ pub fn Schedule.add(edit self, source: Delivery) -> Departure {
 
   // If it could have been pumped in time, it only gets too old by pausing.
   claim if result is :too_old and @pauses.size == (old @pauses).size {
-    max(source.arrives_at, (old @layers).last()?.ends_at else source.arrives_at)
+    max(source.arrives_at, (old self).pump_ready_for((old @leftovers).size) else source.arrives_at)
         + (old self).time_to_pump(source.volume)
       > @job.workable_until(source)
   }
@@ -239,7 +240,9 @@ pub fn Schedule.can_pump_within(self, volume: Volume, seconds: Int) -> Bool {
 pub fn Schedule.first_wait(self, source: Delivery, latest: DeliveryTime) -> Wait {
   proved require @is_settled() and is_valid_delivery(source, @job.mixes)
   proved require source.volume > 0 and @placed < @form_volume
-  proved require (@layers.last()?.ends_at else source.arrives_at) <= source.arrives_at <= latest
+  proved require (@pump_ready_for(@leftovers.size) else source.arrives_at)
+    <= source.arrives_at
+    <= latest
   proved require @time_to_pump(source.volume) <= 100_000_000_000
 
   claim match result {

@@ -23,7 +23,7 @@ pub proof fn emptied_into_form(planned: Schedule, count: Int) {
   if count > 0 { emptied_into_form(planned, count - 1) }
 }
 
-// A delivery's first layer starts on arrival, if the pump is free and the ties allow it.
+// A delivery's first layer starts on arrival, if the changeover is over and the ties allow it.
 pub proof fn starts_on_arrival(planned: Schedule, at: Int) {
   require 0 <= at < planned.layers.size
 
@@ -33,7 +33,7 @@ pub proof fn starts_on_arrival(planned: Schedule, at: Int) {
   spec source = job.deliveries[own.delivery]
 
   require every each in below {
-    each.delivery < own.delivery and each.ends_at <= source.arrives_at
+    each.delivery < own.delivery and each.ends_at + job.crew.changeover <= source.arrives_at
   }
 
   require delays.can_start(job, below, source.mix, source.volume, source.arrives_at)
