@@ -139,7 +139,6 @@ fn try_load(
   match schedule.add(load.delivery) {
     :emptied | :form_full => {
       prove schedule.layers.size > planned.layers.size
-      prove schedule.layers[..planned.layers.size] == planned.layers
       proof stays_ordinary(planned, schedule, load.delivery)
       proof starts_on_arrival(schedule, planned.layers.size)
       Trial { load, schedule }

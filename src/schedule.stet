@@ -175,7 +175,6 @@ fn Schedule.expect_delivery(edit self, source: Delivery) -> Size {
 
   spec shorter = @job
   @job.deliveries.push(source)
-  prove delays.is_extended(shorter, @job)
   prove every at, each in @layers {
     rules.sets_by_its_curves(@job, each)
       and rules.is_placed_in_time(@job, each)
@@ -184,6 +183,7 @@ fn Schedule.expect_delivery(edit self, source: Delivery) -> Size {
     delays.layer_ignores_later(shorter, @job, @layers[..at], each)
   }
 
+  // Like the layers and the leftovers, the pauses don't depend on a later delivery.
   prove every pause in @pauses { delays.is_needed(pause, @job, @layers) } by {
     delays.pause_ignores_later(shorter, @job, @layers, pause)
   }
@@ -331,15 +331,12 @@ fn layer_volume(job: Job, placed: Volume, fitting: Volume) -> Volume {
 
   (bottom, limit) = (form.level_of(job.sections, placed), job.crew.max_layer_depth)
   rise = form.level_of(job.sections, placed + fitting) - bottom
-  proof room_grows(job.sections, bottom + rise, bottom + limit)
   if rise <= limit { return fitting }
 
   top = bottom + first_depth(rise, limit)
   proof {
-    room_grows(job.sections, top, bottom + rise - 1)
     room_grows(job.sections, top, bottom + limit)
     room_grows(job.sections, bottom + 1, top)
-    prove validity.is_formed(job.sections, bottom)
     form.has_room_at(job.sections, bottom)
   }
 
