@@ -67,12 +67,14 @@ int main(void) {
 
 Slices last until their plan is dropped. A plan only holds for its own times and temperatures, so make a new one when a truck comes early, late or cold.
 
+The crew's `changeover` is the time that it takes one truck to pull out and the next to back up to the pump, from 0 to 100,000,000 seconds. It's 0 if you leave it out, as above, and `.changeover = 300` allows five minutes. A layer can't start until that long after a layer from another delivery has ended, even if both came in the same truck. It runs whether or not the next truck has arrived, so one that comes late enough loses no time. It isn't listed as a pause, but the concrete goes on aging, so it can shorten a pause, leave a seam or send a load back as too old.
+
 A job that doesn't make sense, such as one with a band of wall that no tie holds, fails with a `pour_Problem`, which `pour_describe` puts into words. A number outside its range stops the call, and `pour_stopped()` says why. **Without `pour_TRY`, that aborts the program.**
 
 A wall of 1,000 layers and 10,000 ties takes about 2 seconds and 14 MB. The time grows faster than the layers do, so 10,000 of them take over a minute.
 
 ## Work out an order
-`pour_Order_new` takes a job and a supply, and adds loads until the form is full. Each is the largest that will go in, mixed as early as it can be without waiting on site to start. The job's own deliveries come first, so to reorder in mid-pour, list those that are already mixed. NOTES.md has the exact rules.
+`pour_Order_new` takes a job and a supply, and adds loads until the form is full. Each is the largest that will go in, mixed as early as it can be without waiting on site to start, so it arrives no sooner than the changeover ends. The job's own deliveries come first, so to reorder in mid-pour, list those that are already mixed. NOTES.md has the exact rules.
 
 ```c
 #include "pour.h"
@@ -113,7 +115,7 @@ int main(void) {
 
 | Call | It returns |
 |-|-|
-| `pour_Order_loads` | Each load's `delivery`, and in `held_by`, what keeps it from being mixed a second sooner: the `pump`, a `truck`, the `plant` or a `tie`. The slice lasts until the order is dropped |
+| `pour_Order_loads` | Each load's `delivery`, and in `held_by`, what keeps it from being mixed a second sooner: the `pump` with its changeover, a `truck`, the `plant` or a `tie`. The slice lasts until the order is dropped |
 | `pour_Order_ending` | The first of these that applies: the order is `complete`, the plant `closed` too soon for another load, a load of one step would be `too_old` whatever the ties could take, or a tie `halted` it. The loads so far are kept |
 | `pour_Order_plan` | The plan of the job with the loads after its own deliveries. Call it as `pour_Order_plan(&order.ok, &plan)`, and free that copy with `pour_drop_Plan` |
 
@@ -139,7 +141,8 @@ These hold for every plan that's returned.
 - **Every layer keeps its truck and its mixing time.** It ages and sets at the pace that the warmth curve gives for its truck's temperature.
 - **Volumes add up exactly.** Each delivery equals its layers plus its leftover, each layer's top is where the concrete so far comes up to, and the layers never add up to more than the form holds.
 - **A seam is flagged wherever the lower layer had set when the next was started, and nowhere else.** Even the thinnest layer counts as covering the one below.
-- **No pause is longer than a tie needs.** Starting its layer at any second of the pause would overload the tie that it names. Every other layer starts as soon as its truck and the pump are ready.
+- **No pause is longer than a tie needs.** Starting its layer at any second of the pause would overload the tie that it names. A pause begins when the truck is there, the pump is free and any changeover is over. A layer with no pause starts at that moment.
+- **No layer starts sooner than the changeover** after any layer from another delivery has ended.
 - **A truck is only sent away if its next layer can't go in.** Either the form is full, or that layer can't be finished while it's workable, or it would overload the named tie at every second when it could start.
 - The unfilled room is the form's volume less the layers'. A plan ends as full just when there's none, and otherwise as halted just when some truck was sent away for a tie, and no later one placed a layer.
 - **You're never told that the concrete ran out if you ordered enough.** A plan that's neither full nor halted ends as out of concrete just when the deliveries add up to less than the form holds. Otherwise it ends as sent back, and names the first delivery that took any concrete back.
@@ -163,6 +166,7 @@ An order is chosen one load at a time, so it isn't always the quickest, and one 
 ## What's only tested
 - That whole plans match a slow model that tries every second (tests/model.tests).
 - That an order has every load that it could, each the largest and earliest that the rules allow, on the first truck that's back. The same goes for what holds each load back, and which ending an incomplete order gets. They all match a slow model that tries every size at every second (tests/order_model.tests).
+- That a changeover of 0 gives the answers that the library gave before it had one. The tests from then still run, and the models try each job both with and without one.
 - That other setting times give the same loads, pauses and halts. No claim compares two plans.
 - That a truckload goes into the fewest layers, of equal depth. The proofs only show that each layer follows the formula in src/rules.stet.
 - Which problem a refusal names, and which tie is named when several would be overloaded.
