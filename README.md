@@ -132,9 +132,9 @@ A supply that doesn't make sense fails with a `pour_Problem`, as a job does. A n
 An order of 100 loads, for 100 rows of ties with 32 steps to a truck, takes about 0.2 seconds, even if most sizes have to be tried. The time grows with the steps, the layers and the square of the loads: 1,000 steps to a truck take about 3 seconds, and 1,000 loads for 1,000 ties about 5. Tall ties cost more too: if all 100 hold the whole of a wall of 200 layers, 100 loads can take up to 3 seconds.
 
 ## What's proved
-A job whose numbers are in range is refused if it breaks a condition in src/validity.stet, and otherwise gives a plan. Neither planning it nor reading its loads can overflow, crash or loop forever, though a large enough job could run out of memory.
+If its numbers are in range, a job or a supply is refused just when it breaks a condition in src/validity.stet. Making a plan, reading its tie loads and working out an order can't overflow, crash or loop forever, though a large enough job could run out of memory.
 
-These hold for every plan that's returned.
+These hold for every plan that's returned, as long as the pour keeps to the plan's times.
 - **No tie is overloaded,** at any second during or after the pour. A load is what src/physics.stet defines from the supplied curves, and `pour_Plan_loads_at` returns exactly that.
 - **A peak is the greatest load that its tie takes at any second,** and its layer is the one whose start first brings that load.
 - **No concrete lies at a height that no tie holds.** Whether the ties also cover the wall's length isn't checked.
@@ -144,7 +144,8 @@ These hold for every plan that's returned.
 - **No pause is longer than a tie needs.** Starting its layer at any second of the pause would overload the tie that it names. A pause begins when the truck is there, the pump is free and any changeover is over. A layer with no pause starts at that moment.
 - **No layer starts sooner than the changeover** after any layer from another delivery has ended.
 - **A truck is only sent away if its next layer can't go in.** Either the form is full, or that layer can't be finished while it's workable, or it would overload the named tie at every second when it could start.
-- The unfilled room is the form's volume less the layers'. A plan ends as full just when there's none, and otherwise as halted just when some truck was sent away for a tie, and no later one placed a layer.
+- The unfilled room is the form's volume less what was placed. A plan ends as full just when no room is left.
+- A plan that isn't full ends as halted just when a truck was sent away for a tie, and no later one placed a layer.
 - **You're never told that the concrete ran out if you ordered enough.** A plan that's neither full nor halted ends as out of concrete just when the deliveries add up to less than the form holds. Otherwise it ends as sent back, and names the first delivery that took any concrete back.
 - Deliveries are poured in the order that they're listed. Each pause and seam is listed once, from the bottom up.
 - **The vibrator loosens every layer within its reach, whether or not it has set,** and no other. Concrete pushes like a liquid for as long as it's being pumped or vibrated.
@@ -153,15 +154,15 @@ These hold for every plan that's returned.
 
 Pauses and halts are judged one layer at a time, so the plan isn't proved to be the best one. Thinner layers, another order of trucks or a later start for an earlier layer might avoid them.
 
-An order is refused just when its job or its supply breaks a condition in src/validity.stet, and working it out can't overflow, crash or loop forever. These hold for every order that's returned.
-- **Its plan is the one that `pour_Plan_new` gives** for the job with the loads added at the end, so all of the above holds for it.
-- **Each load starts on arrival and all goes in,** except under a step once the form is full.
-- **No load is mixed before its truck is back** from all of its earlier trips, including those among the job's own deliveries.
+These hold for every order that's returned. Here a load is a truckload that the order adds. The job's own deliveries are taken as given, so they may still wait, go back, or clash over a truck or the plant.
+- **The order's plan is the one that `pour_Plan_new` gives** for the job with the loads added at the end, so all of the above holds for it.
+- **Each load starts on arrival and all goes in,** though it may pause between layers. The one that fills the form may have less than a step left over.
+- **No load is mixed before its truck is back** from every earlier trip, whether that was for the order or for one of the job's own deliveries.
 - **No load is mixed when the plant can't mix it:** before opening, after closing, or sooner than the gap after any earlier delivery was mixed.
 - Each load is a whole number of steps that fits in one of the supply's trucks. It has the supply's mix and temperature, and arrives one drive after it's mixed.
-- **An order is complete just when it fills the form.**
+- **An order is complete just when it fills the form.** Its plan may still have seams.
 
-An order is chosen one load at a time, so it isn't always the quickest, and one that falls short doesn't show that every order would.
+Why an order falls short is only tested. Loads are chosen one at a time, largest first, so smaller ones might fill the form, finish sooner or avoid a seam.
 
 ## What's only tested
 - That whole plans match a slow model that tries every second (tests/model.tests).
