@@ -14,10 +14,11 @@ done
 awk '/^```/ { file = /c$/ ? "dist/example" ++count ".c" : ""; next } file { print > file }' README.md
 for source in hosts/c/*.c dist/example1.c dist/example2.c; do
   program=dist/$(basename "$source" .c)
-  cc -O2 -Wall -Wextra -Werror -iquote dist/c "$source" dist/c/libpour.a -pthread -o "$program"
+  cc -O2 -Wall -Wextra -Werror -iquote dist/c "$source" dist/c/libpour.a -pthread -lm -o "$program"
 done
 
 dist/tests
+dist/speed_tests
 
 printed=$(dist/example1 && dist/example2)
 if [ "$printed" != 'Wait 48 minutes

@@ -1,0 +1,113 @@
+// Times orders whose stiffening curves have many points, as a logger's do.
+
+#include "pour.h"
+
+#undef NDEBUG
+#include <assert.h>
+#include <math.h>
+#include <stdio.h>
+#include <time.h>
+
+enum { hour = 3600, day = 24 * hour };
+
+// A wall 9 m tall, with up to 13 columns of ties, and a point on its curve every so many seconds.
+// Each call resets the arrays that the job points to.
+static pour_Job logged_wall(int interval, int columns) {
+  static pour_Section section = {.top = 9000, .length = 15000, .thickness = 450};
+  static pour_WarmthPoint mild = {.temperature = 20, .pace = 1000};
+  static pour_Tie ties[13 * 8];
+  static pour_StiffeningPoint curve[day];
+  static pour_Mix mix;
+
+  for (int at = 0; at < columns * 8; at++) {
+    int foot = at % 8 * 1200, width = 1140 + 5 * (at / 8);
+    ties[at] = (pour_Tie){.bottom = foot, .top = foot + 1200, .width = width, .capacity = 75000};
+  }
+
+  for (int at = 0; at < day / interval; at++) {
+    int age = (at + 1) * interval;
+    curve[at] = (pour_StiffeningPoint){.age = age, .share = 200 + (int)(800 * exp(-age / 20000.0))};
+  }
+
+  mix = (pour_Mix){
+      .unit_weight = 24000,
+      .stiffening = {.data = curve, .size = day / interval},
+      .warmth = {.data = &mild, .size = 1},
+      .workable_for = hour,
+      .sets_after = 16000,
+  };
+
+  return (pour_Job){
+      .sections = {.data = &section, .size = 1},
+      .ties = {.data = ties, .size = columns * 8},
+      .mixes = {.data = &mix, .size = 1},
+      .crew = {.max_layer_depth = 150,
+               .pump_rate = 60000,
+               .vibrator_reach = 100,
+               .changeover = 120},
+  };
+}
+
+static pour_Supply three_trucks(int step_liters) {
+  static int64_t trucks[] = {1, 2, 3};
+  return (pour_Supply){
+      .temperature = 20,
+      .trucks = {.data = trucks, .size = 3},
+      .truck_volume = pour_from_liters(8000),
+      .step = pour_from_liters(step_liters),
+      .drive = 2100,
+      .return_trip = 1200,
+      .opens_at = 6 * hour,
+      .closes_at = day,
+  };
+}
+
+// `seconds` is the processor's time, so other work on the machine doesn't count.
+typedef struct {
+  pour_Order order;
+  double seconds;
+} TimedOrder;
+
+static TimedOrder timed_order(pour_Job job, pour_Supply supply) {
+  clock_t start = clock();
+  pour_OrderOrProblem result = pour_Order_new(&job, &supply);
+  assert(result.kind == pour_OrderOrProblem_ok);
+  return (TimedOrder){result.ok, (double)(clock() - start) / CLOCKS_PER_SEC};
+}
+
+static bool is_load(pour_Load load, int liters, int mixed_at) {
+  return load.delivery.volume == pour_from_liters(liters) && load.delivery.mixed_at == mixed_at;
+}
+
+static void an_order_with_a_loggers_curve_takes_under_ten_seconds(void) {
+  struct {
+    int interval, columns, step, loads, third_liters, last_liters, last_mixed_at;
+  } cases[] = {
+      {10, 13, 10, 24, 4110, 310, 74172},
+      {1, 13, 250, 24, 4000, 1250, 73197},
+      {1, 1, 10, 23, 4950, 890, 69966},
+  };
+
+  for (int at = 0; at < 3; at++) {
+    pour_Job job = logged_wall(cases[at].interval, cases[at].columns);
+    TimedOrder timed = timed_order(job, three_trucks(cases[at].step));
+    fprintf(stderr, "logger's curve %d: %.2f s\n", at, timed.seconds);
+
+    pour_LoadSlice loads = pour_Order_loads(&timed.order);
+    assert(loads.size == (size_t)cases[at].loads);
+    assert(is_load(loads.data[2], cases[at].third_liters, 22803));
+    assert(is_load(loads.data[loads.size - 1], cases[at].last_liters, cases[at].last_mixed_at));
+    assert(pour_Order_ending(&timed.order).kind == pour_OrderEnding_complete);
+
+    pour_Plan plan;
+    pour_Order_plan(&timed.order, &plan);
+    assert(pour_Plan_seams(&plan).size == 0);
+    assert(timed.seconds < 10);
+    pour_drop_Plan(&plan);
+    pour_drop_Order(&timed.order);
+  }
+}
+
+int main(void) {
+  an_order_with_a_loggers_curve_takes_under_ten_seconds();
+}
