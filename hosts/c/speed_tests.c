@@ -6,6 +6,7 @@
 #include <assert.h>
 #include <math.h>
 #include <stdio.h>
+#include <stdlib.h>
 #include <time.h>
 
 enum { hour = 3600, day = 24 * hour };
@@ -108,6 +109,71 @@ static void an_order_with_a_loggers_curve_takes_under_ten_seconds(void) {
   }
 }
 
+// Returns the same curve, with a point for every second of its first three days. Each call resets
+// the array that it points to.
+static pour_StiffeningPointList at_every_second(pour_StiffeningPointList curve) {
+  static pour_StiffeningPoint points[3 * day];
+
+  pour_StiffeningPoint before = {.age = 0, .share = 1000};
+  size_t next = 0;
+  for (int age = 1; age <= 3 * day; age++) {
+    int64_t share = before.share;
+    if (next < curve.size) {
+      pour_StiffeningPoint after = curve.data[next];
+      share -= (before.share - after.share) * (age - before.age) / (after.age - before.age);
+      if (age == after.age) before = curve.data[next++];
+    }
+
+    points[age - 1] = (pour_StiffeningPoint){.age = age, .share = share};
+  }
+
+  return (pour_StiffeningPointList){.data = points, .size = 3 * day};
+}
+
+// Each order is worked out with a curve of four points, and again with a quarter of a million. The
+// second may take a little longer, to check the curves and to keep a copy of them.
+static void more_points_on_the_same_curve_change_no_load_and_add_little_time(void) {
+  for (unsigned seed = 1; seed <= 8; seed++) {
+    srand(seed);
+    pour_StiffeningPoint curve[4], point = {.age = 0, .share = 1000};
+    for (int at = 0; at < 4; at++) {
+      point.age += 1 + rand() % (4 * hour);
+      point.share -= rand() % 250;
+      curve[at] = point;
+    }
+
+    // The order only uses the first mix.
+    pour_Job job = logged_wall(hour, 1 + rand() % 3);
+    pour_Mix mixes[2] = {job.mixes.data[0], job.mixes.data[0]};
+    pour_StiffeningPointList sparse = {.data = curve, .size = 4};
+    mixes[0].stiffening = mixes[1].stiffening = sparse;
+    job.mixes = (pour_MixList){.data = mixes, .size = 2};
+    job.crew.vibrator_reach = rand() % 2 * 100;
+
+    pour_Supply supply = three_trucks(20 + rand() % 30);
+    supply.closes_at = (12 + rand() % 24) * hour;
+
+    TimedOrder few = timed_order(job, supply);
+    mixes[0].stiffening = mixes[1].stiffening = at_every_second(sparse);
+    TimedOrder many = timed_order(job, supply);
+    fprintf(stderr, "seed %u: %.2f s with few points, %.2f s with many\n", seed, few.seconds,
+            many.seconds);
+
+    pour_LoadSlice expected = pour_Order_loads(&few.order), loads = pour_Order_loads(&many.order);
+    assert(loads.size == expected.size && loads.size > 1);
+    for (size_t at = 0; at < loads.size; at++) {
+      assert(loads.data[at].delivery.volume == expected.data[at].delivery.volume);
+      assert(loads.data[at].delivery.mixed_at == expected.data[at].delivery.mixed_at);
+    }
+
+    assert(pour_Order_ending(&many.order).kind == pour_Order_ending(&few.order).kind);
+    assert(many.seconds < 4 * few.seconds + 0.5);
+    pour_drop_Order(&few.order);
+    pour_drop_Order(&many.order);
+  }
+}
+
 int main(void) {
+  more_points_on_the_same_curve_change_no_load_and_add_little_time();
   an_order_with_a_loggers_curve_takes_under_ten_seconds();
 }
