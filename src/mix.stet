@@ -32,6 +32,12 @@ pub data Mix {
 
 const just_vibrated = StiffeningPoint { age: 0, share: liquid }
 
+pub spec fn gets_older(curve: [StiffeningPoint]) -> Bool {
+  every at, older in curve {
+    every before in 0..at { curve[before].age < older.age }
+  }
+}
+
 pub spec fn never_softens(curve: [StiffeningPoint]) -> Bool {
   every at, older in curve {
     every before in 0..at { older.share <= curve[before].share }
@@ -54,23 +60,15 @@ pub spec fn curve_share(curve: [StiffeningPoint], age: Int) -> Int {
 // Returns the share at an age, rounded up so that a load is never underestimated.
 pub fn share_at(curve: [StiffeningPoint], age: Int) -> Share {
   require age >= 0
+  proved require gets_older(curve)
 
   claim result == curve_share(curve, age)
 
-  var before = just_vibrated
-  for at, point in curve {
-    invariant before == (curve.get(at - 1) else just_vibrated) and before.age <= age
-    invariant every passed in curve[..at] { passed.age <= age }
-
-    if age < point.age {
-      weighted = before.share * (point.age - age) + point.share * (age - before.age)
-      return weighted.ceil_div(point.age - before.age)
-    }
-
-    before = point
-  }
-
-  before.share
+  next = curve.partition_point(point => point.age <= age)
+  before = curve.get(next - 1) else just_vibrated
+  after = curve.get(next) else return before.share
+  weighted = before.share * (after.age - age) + after.share * (age - before.age)
+  weighted.ceil_div(after.age - before.age)
 }
 
 pub spec fn gets_warmer(curve: [WarmthPoint]) -> Bool {

@@ -7,7 +7,7 @@ part proofs/pressure
 
 import ./job { Tie }
 import ./layer { Layer, is_stacked }
-import ./mix { Mix, Share, liquid, normal_pace, share_at }
+import ./mix { Mix, Share, gets_older, liquid, normal_pace, share_at }
 import ./physics
 import ./units { Height, Newtons, Time, UnitWeight }
 
@@ -29,9 +29,10 @@ type Band {
 // of two pressures in millipascals, and an area in square millimeters.
 const parts_per_newton = liquid * 2 * 1000 * 1_000_000
 
-// They're stacked, and each refers only to a mix and to layers that exist.
+// They're stacked, each refers only to a mix and to layers that exist, and the curves are in order.
 pub spec fn can_weigh(layers: [Layer], mixes: [Mix]) -> Bool {
   is_stacked(layers)
+    and (every each in mixes { gets_older(each.stiffening) })
     and every at, each in layers { each.mix < mixes.size and each.lowest_vibrated <= at }
 }
 

@@ -3,7 +3,7 @@
 
 import ./form { Section, room_below }
 import ./job { Delivery, Job, Tie }
-import ./mix { Mix, StiffeningPoint, curve_share, gets_warmer, never_softens, spans }
+import ./mix { Mix, curve_share, gets_older, gets_warmer, never_softens, spans }
 import ./supply { Supply }
 
 pub spec fn is_valid(job: Job) -> Bool {
@@ -41,12 +41,6 @@ pub spec fn is_valid_mix(given: Mix) -> Bool {
     and curve_share(given.stiffening, 0) == 1000
     and gets_warmer(given.warmth)
     and given.workable_for < given.sets_after
-}
-
-spec fn gets_older(curve: [StiffeningPoint]) -> Bool {
-  every at, older in curve {
-    every before in 0..at { curve[before].age < older.age }
-  }
 }
 
 pub spec fn is_valid_delivery(delivery: Delivery, mixes: [Mix]) -> Bool {
