@@ -1,13 +1,12 @@
 // Chooses the size and the mixing time of each load in an order.
 
-import ./delays { is_extended }
 import ./dispatch { Constraint, Slot, first_slot, is_ready, truck_for }
 import ./job { Delivery, Job }
 import ./promises { can_be_sent, goes_in }
-import ./schedule { Schedule, starts_on_arrival, stays_ordinary }
+import ./schedule { Schedule, followed_by, starts_on_arrival, stays_ordinary }
 import ./supply { PlantTime, Supply, latest_closing }
 import ./units { Volume }
-import ./validity { is_valid_supply }
+import ./validity { is_valid_delivery, is_valid_supply }
 
 // A truckload to order from the plant.
 pub data Load { delivery: Delivery, held_by: Constraint }
@@ -23,24 +22,20 @@ pub type OrderEnding =
   // This tie stops a load of one step.
   | halted(Size)
 
-// A load, and the schedule with that load at its end.
-type Trial { load: Load, schedule: Schedule }
-
 spec fn can_order(planned: Schedule, given: Supply) -> Bool {
   planned.is_settled() and is_valid_supply(given, planned.job.mixes)
 }
 
-// The trial adds its load to `planned`, and keeps the promises about it.
-spec fn Trial.follows(self, planned: Schedule, given: Supply) -> Bool {
-  @schedule.is_settled()
-    and is_extended(planned.job, @schedule.job)
-    and @schedule.job.deliveries.last() == @load.delivery
-    and (if planned.is_ordinary() { @schedule.is_ordinary() })
-    and @schedule.continues(planned)
-    and @schedule.form_volume == planned.form_volume
-    and @schedule.placed > planned.placed
-    and can_be_sent(@schedule, given, planned.job.deliveries.size)
-    and goes_in(@schedule, given, planned.job.deliveries.size)
+// Added to `planned`, the load keeps the promises about it.
+spec fn can_follow(planned: Schedule, given: Supply, load: Delivery) -> Bool {
+  if not can_order(planned, given) or not is_valid_delivery(load, planned.job.mixes) {
+    return false
+  }
+
+  after = followed_by(planned, load) else return false
+  after.placed > planned.placed
+    and can_be_sent(after, given, planned.job.deliveries.size)
+    and goes_in(after, given, planned.job.deliveries.size)
 }
 
 // `planned` is for the job with the loads at its end, and keeps the promises about each.
@@ -64,9 +59,11 @@ pub fn add_loads(edit planned: Schedule, given: Supply) -> List<Load> {
     invariant planned.is_settled() and has_loads(planned, old planned.job, given, loads)
     decreases planned.form_volume - planned.placed
 
-    largest = largest_load(planned, given, given.closes_at) else break
-    loads.push(largest.load)
-    planned = largest.schedule
+    load = largest_load(edit planned, given, given.closes_at) else break
+    spec before = planned
+    _ = planned.add(load.delivery)
+    proof stays_ordinary(before, planned, load.delivery)
+    loads.push(load)
   }
 
   loads
@@ -80,9 +77,10 @@ pub fn find_ending(planned: Schedule, given: Supply) -> OrderEnding {
 
   if planned.placed == planned.form_volume { return :complete }
 
+  var trial = copy planned
   slot = first_slot(planned, given)
-  _ = try_load(planned, given, slot, given.step, latest_closing) catch setback {
-    if largest_load(planned, given, latest_closing) is none { return setback }
+  _ = try_load(edit trial, given, slot, given.step, latest_closing) catch setback {
+    if largest_load(edit trial, given, latest_closing) is none { return setback }
   }
 
   :closed
@@ -90,29 +88,34 @@ pub fn find_ending(planned: Schedule, given: Supply) -> OrderEnding {
 
 // Every size is tried from the largest down, since one may go in where a smaller one wouldn't. It
 // can be split into thinner layers, or be mixed later and find the concrete below it stiffer.
-fn largest_load(planned: Schedule, given: Supply, closes_at: PlantTime) -> Trial? {
+fn largest_load(edit planned: Schedule, given: Supply, closes_at: PlantTime) -> Load? {
   proved require can_order(planned, given) and planned.placed < planned.form_volume
 
-  claim if result is some(trial) and closes_at <= given.closes_at { trial.follows(planned, given) }
+  claim planned == old planned
+  claim if result is some(load) and closes_at <= given.closes_at {
+    can_follow(planned, given, load.delivery)
+  }
 
   slot = first_slot(planned, given)
   to_fill = (planned.form_volume - planned.placed).ceil_div(given.step)
   for steps in reverse 1..=min(given.truck_volume / given.step, to_fill) {
-    trial = try_load(planned, given, slot, steps * given.step, closes_at) catch _ { continue }
-    return trial
+    invariant planned == old planned
+
+    load = try_load(edit planned, given, slot, steps * given.step, closes_at) catch _ { continue }
+    return load
   }
 
   none
 }
 
-// Mixes a load of one size at its own time and pours it, or fails with what stops it.
+// Mixes a load of one size at its own time and tries it out, or fails with what stops it.
 fn try_load(
-  planned: Schedule,
+  edit planned: Schedule,
   given: Supply,
   slot: Slot,
   volume: Volume,
   closes_at: PlantTime,
-) -> Trial fails OrderEnding {
+) -> Load fails OrderEnding {
   proved require can_order(planned, given) and planned.placed < planned.form_volume
   proved require is_ready(planned, given, slot.time)
   proved require 0 < volume <= given.truck_volume and volume % given.step == 0
@@ -120,7 +123,8 @@ fn try_load(
 
   claim never panics
   claim never (fails :complete)
-  claim if succeeds and closes_at <= given.closes_at { result.follows(planned, given) }
+  claim planned == old planned
+  claim if succeeds and closes_at <= given.closes_at { can_follow(planned, given, result.delivery) }
 
   if not planned.can_pump_within(volume, given.seconds_on_site(planned.job.mixes)) { fail :too_old }
   if slot.time > closes_at { fail :closed }
@@ -135,17 +139,19 @@ fn try_load(
     :too_long(tie) => fail :halted(tie)
   }
 
-  var schedule = copy planned
-  match schedule.add(load.delivery) {
+  outcome = planned.try_out(load.delivery)
+  match outcome.reason {
     :emptied | :form_full => {
-      prove schedule.layers.size > planned.layers.size
-      proof stays_ordinary(planned, schedule, load.delivery)
-      proof starts_on_arrival(schedule, planned.layers.size)
-      Trial { load, schedule }
+      proof if followed_by(planned, load.delivery) is some(after) {
+        prove after.layers.size > planned.layers.size
+        starts_on_arrival(after, planned.layers.size)
+      }
+
+      load
     }
     :would_overload(tie) => fail :halted(tie)
     // There was time to pump it all, so a pause used that up.
-    :too_old => fail :halted(schedule.pauses.last()?.tie else panic("it never paused"))
+    :too_old => fail :halted(outcome.last_pause?.tie else panic("it never paused"))
   }
 }
 

@@ -28,6 +28,9 @@ pub data Leftover { volume: Volume, reason: Departure }
 // overloaded if it were any shorter.
 pub data Pause { before_layer: Size, from: Time, until: Time, tie: Size }
 
+// What comes of a delivery. `last_pause` is the pour's, so it may be for an earlier one.
+pub data Outcome { reason: Departure, last_pause: Pause? }
+
 // The part of a delivery that's to become the next layer.
 type Portion { delivery: Size, volume: Volume }
 
@@ -143,6 +146,7 @@ pub fn Schedule.add(edit self, source: Delivery) -> Departure {
 
   claim @form_volume == old @form_volume and @continues(old self)
   claim @leftovers.last() is some(left)
+    and left.reason == result
     and @placed == old @placed + source.volume - left.volume
     and match result {
       :emptied => left.volume == 0
@@ -162,6 +166,26 @@ pub fn Schedule.add(edit self, source: Delivery) -> Departure {
   prove delays.left_behind(@layers, delivery) == @layers
   @leftovers.push(leftover)
   leftover.reason
+}
+
+// Returns what would come of one more delivery. It pours it and takes it out again, since a copy of
+// the schedule would include every point of the job's curves.
+pub fn Schedule.try_out(edit self, source: Delivery) -> Outcome {
+  proved require @is_settled() and is_valid_delivery(source, @job.mixes)
+
+  claim self == old self
+  claim followed_by(old self, source) is some(after)
+    and result.reason == after.leftovers.last()?.reason
+    and result.last_pause == after.pauses.last()
+
+  before = (copy @layers, copy @pauses, @placed)
+  reason = @add(source)
+  last_pause = @pauses.last()
+
+  (@layers, @pauses, @placed) = before
+  _ = @job.deliveries.pop()
+  _ = @leftovers.pop()
+  Outcome { reason, last_pause }
 }
 
 // Adds a delivery to the end of the job without pouring any of it, and returns its position.
@@ -252,9 +276,8 @@ pub fn Schedule.first_wait(self, source: Delivery, latest: DeliveryTime) -> Wait
     :too_long(_) => true
   }
 
-  var trial = copy self
-  delivery = trial.expect_delivery(source)
-  first = trial.next_layer(trial.next_portion(delivery, source.volume), source.arrives_at)
+  volume = layer_volume(@job, @placed, min(source.volume, @form_volume - @placed))
+  first = @layer_from(source, Portion { delivery: @leftovers.size, volume }, source.arrives_at)
   prove delays.is_first_layer(@job, @layers, source.mix, source.volume, first)
   wait_for(@job, @layers, first, latest)
 }
@@ -445,7 +468,14 @@ fn Schedule.next_layer(self, portion: Portion, starts_at: Time) -> Layer {
     could_follow(@job, @layers, result)
   }
 
-  source = @job.deliveries[portion.delivery]
+  @layer_from(@job.deliveries[portion.delivery], portion, starts_at)
+}
+
+// The portion's delivery is `source`, which needn't be in the job yet.
+fn Schedule.layer_from(self, source: Delivery, portion: Portion, starts_at: Time) -> Layer {
+  proved require is_valid_delivery(source, @job.mixes)
+  proved require @placed + portion.volume <= @form_volume and @can_time(portion, starts_at)
+
   pace = @job.pace_of(source)
 
   Layer {
