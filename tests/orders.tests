@@ -100,7 +100,7 @@ test "a load may pause between its layers" {
   expect order.ending() == :complete
 }
 
-test "a seam doesn't affect the choice" {
+test "a load is ordered in full if its truck is back too late to avoid a seam" {
   order = Order(wall(50_000), Supply { ..plain_supply, trucks: [7], return_trip: 13_440 })
   expect listed(order) == [(1000, 7, 0, :plant), (1000, 7, 14_400, :truck)]
   expect order.plan().seams()
@@ -167,6 +167,69 @@ test "an order is closed if the changeover holds a load up past closing time" {
 
   order = Order(job, Supply { ..plain_supply, closes_at: 659 })
   expect listed(order) == [(1000, 7, 0, :plant)] and order.ending() == :closed
+}
+
+const two_trucks = Supply { ..plain_supply, trucks: [7, 8] }
+
+// Its ties are weak and its mix stiffens slowly, so a larger load has to wait much longer.
+fn slow_to_stiffen(sets_after: Int = 14_400) -> Job {
+  var job = slow_to_change(8000, 300)
+  job.mixes[0].stiffening[0].age = 18_000
+  job.mixes[0].sets_after = sets_after
+  job
+}
+
+fn seam_heights(order: Order) -> List<Int> { order.plan().seams().map(seam => seam.height) }
+
+fn is_seamless_and_complete(order: Order) -> Bool {
+  order.ending() == :complete and seam_heights(order).is_empty()
+}
+
+test "a smaller load is ordered if waiting for a larger one would leave a seam" {
+  order = Order(slow_to_stiffen(), two_trucks)
+  expect listed(order) == [
+    (750, 7, 0, :plant),
+    (500, 7, 12_078, :tie(0)),
+    (500, 7, 15_768, :tie(0)),
+    (250, 7, 21_150, :tie(1)),
+  ]
+
+  expect is_seamless_and_complete(order)
+}
+
+test "a seam is avoided over one of the job's own deliveries too, going by its own mix" {
+  var job = slow_to_stiffen(sets_after: 100_000)
+  job.mixes.push(slow_to_stiffen().mixes[0])
+  job.deliveries = [Delivery { ..truckload(7, 750, 0), mix: 1, arrives_at: 600 }]
+
+  order = Order(job, two_trucks)
+  expect listed(order)[0] == (500, 7, 12_078, :tie(0)) and is_seamless_and_complete(order)
+}
+
+// Returns each load's liters and mixing time.
+fn timetable(order: Order) -> List<(Int, Int)> { listed(order).map(load => (load.0, load.2)) }
+
+test "a larger load may arrive a second before the layer below sets, but not as it does" {
+  just_in_time = Order(slow_to_stiffen(sets_after: 17_107), two_trucks)
+  expect timetable(just_in_time) == [(750, 0), (1000, 16_506), (250, 23_778)]
+  expect is_seamless_and_complete(just_in_time)
+
+  smaller = Order(slow_to_stiffen(sets_after: 17_106), two_trucks)
+  expect timetable(smaller) == [(750, 0), (750, 14_778), (500, 23_688)]
+  expect is_seamless_and_complete(smaller)
+}
+
+test "if every size would leave a seam, the largest is ordered" {
+  order = Order(slow_to_stiffen(), Supply { ..plain_supply, trucks: [7], return_trip: 12_930 })
+  expect timetable(order) == [(750, 0), (1000, 16_506), (250, 30_396)]
+  expect seam_heights(order) == [750, 1750] and order.ending() == :complete
+}
+
+test "an order avoids a seam even if it then falls short" {
+  order = Order(slow_to_stiffen(), Supply { ..plain_supply, trucks: [7], return_trip: 12_929 })
+  expect listed(order) == [(750, 7, 0, :plant), (500, 7, 13_799, :truck), (500, 7, 27_508, :truck)]
+  expect seam_heights(order).is_empty()
+  expect order.ending() == :closed and order.plan().unfilled() == 250 * liter
 }
 
 test "a bad job is refused before a bad supply" {
