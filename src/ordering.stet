@@ -1,8 +1,9 @@
 // Chooses the size and the mixing time of each load in an order.
 
+import ./delays { can_start }
 import ./dispatch { Constraint, Slot, first_slot, is_ready, truck_for }
 import ./job { Delivery, Job }
-import ./promises { can_be_sent, goes_in }
+import ./promises { can_be_sent, goes_in, is_back, is_on_sale }
 import ./schedule { Schedule, followed_by, starts_on_arrival, stays_ordinary }
 import ./supply { PlantTime, Supply, latest_closing }
 import ./units { Volume }
@@ -26,16 +27,59 @@ spec fn can_order(planned: Schedule, given: Supply) -> Bool {
   planned.is_settled() and is_valid_supply(given, planned.job.mixes)
 }
 
+// It's whole steps that fit in a truck, and no more than the fewest that would fill the form.
+spec fn is_size(planned: Schedule, given: Supply, volume: Int) -> Bool {
+  0 < volume <= given.truck_volume
+    and volume % given.step == 0
+    and volume - given.step < planned.form_volume - planned.placed
+}
+
+// The load can be sent, if the plant is still open. It can start on arrival, and would be pumped in
+// time if it never had to pause.
+spec fn is_timed(planned: Schedule, given: Supply, load: Delivery) -> Bool {
+  job = planned.job
+  planned.placed < planned.form_volume
+    and is_on_sale(load, given)
+    and is_size(planned, given, load.volume)
+    and is_ready(planned, given, load.mixed_at)
+    and is_back(job.deliveries, planned.layers, given, load.truck, load.mixed_at)
+    and can_start(job, planned.layers, load.mix, load.volume, load.arrives_at)
+    and planned.time_to_pump(load.volume) <= given.seconds_on_site(job.mixes)
+}
+
+// The schedule with one more delivery.
+spec fn with_load(planned: Schedule, load: Delivery) -> Schedule? {
+  if not planned.is_settled() or not is_valid_delivery(load, planned.job.mixes) { return none }
+  followed_by(planned, load)
+}
+
+// Added to `planned`, it all goes in or fills the form.
+spec fn is_taken(planned: Schedule, load: Delivery) -> Bool {
+  after = with_load(planned, load) else return false
+  after.leftovers.last()?.reason is some(:emptied | :form_full)
+}
+
 // Added to `planned`, the load keeps the promises about it.
 spec fn can_follow(planned: Schedule, given: Supply, load: Delivery) -> Bool {
-  if not can_order(planned, given) or not is_valid_delivery(load, planned.job.mixes) {
-    return false
-  }
-
-  after = followed_by(planned, load) else return false
+  after = with_load(planned, load) else return false
   after.placed > planned.placed
     and can_be_sent(after, given, planned.job.deliveries.size)
     and goes_in(after, given, planned.job.deliveries.size)
+}
+
+// The load of so many steps, mixed at its own time, if it could be ordered next.
+spec fn on_offer(planned: Schedule, given: Supply, steps: Int, closes_at: PlantTime) -> Delivery? {
+  if not can_order(planned, given) or planned.placed == planned.form_volume { return none }
+  if not is_size(planned, given, steps * given.step) { return none }
+
+  slot = first_slot(planned, given)
+  load = time_load(planned, given, slot, steps * given.step, closes_at) catch _ { return none }
+  if is_taken(planned, load.delivery) { load.delivery } else { none }
+}
+
+// It arrives after the layer below has set.
+spec fn leaves_seam(planned: Schedule, load: Delivery) -> Bool {
+  planned.layers.last() is some(below) and below.sets_at <= load.arrives_at
 }
 
 // `planned` is for the job with the loads at its end, and keeps the promises about each.
@@ -59,7 +103,7 @@ pub fn add_loads(edit planned: Schedule, given: Supply) -> List<Load> {
     invariant planned.is_settled() and has_loads(planned, old planned.job, given, loads)
     decreases planned.form_volume - planned.placed
 
-    load = largest_load(edit planned, given, given.closes_at) else break
+    load = next_load(edit planned, given, given.closes_at) else break
     spec before = planned
     _ = planned.add(load.delivery)
     proof stays_ordinary(before, planned, load.delivery)
@@ -78,17 +122,19 @@ pub fn find_ending(planned: Schedule, given: Supply) -> OrderEnding {
   if planned.placed == planned.form_volume { return :complete }
 
   var trial = copy planned
+  if next_load(edit trial, given, latest_closing) is not none { return :closed }
+
   slot = first_slot(planned, given)
-  _ = try_load(edit trial, given, slot, given.step, latest_closing) catch setback {
-    if largest_load(edit trial, given, latest_closing) is none { return setback }
+  step = time_load(planned, given, slot, given.step, latest_closing) catch setback {
+    return setback
   }
 
-  :closed
+  :halted(tie_that_stops(edit trial, given, step.delivery) else panic("one step would go in"))
 }
 
 // Every size is tried from the largest down, since one may go in where a smaller one wouldn't. It
 // can be split into thinner layers, or be mixed later and find the concrete below it stiffer.
-fn largest_load(edit planned: Schedule, given: Supply, closes_at: PlantTime) -> Load? {
+fn next_load(edit planned: Schedule, given: Supply, closes_at: PlantTime) -> Load? {
   proved require can_order(planned, given) and planned.placed < planned.form_volume
 
   claim planned == old planned
@@ -96,41 +142,57 @@ fn largest_load(edit planned: Schedule, given: Supply, closes_at: PlantTime) -> 
     can_follow(planned, given, load.delivery)
   }
 
+  // It's only none if no size can be ordered.
+  claim if result is none {
+    every steps: Int { on_offer(planned, given, steps, closes_at) is none }
+  }
+
+  // It leaves no seam if another size could be ordered without one.
+  claim if result is some(load) and leaves_seam(planned, load.delivery) {
+    every steps: Int {
+      if on_offer(planned, given, steps, closes_at) is some(other) { leaves_seam(planned, other) }
+    }
+  }
+
   slot = first_slot(planned, given)
   to_fill = (planned.form_volume - planned.placed).ceil_div(given.step)
-  for steps in reverse 1..=min(given.truck_volume / given.step, to_fill) {
+  most = min(given.truck_volume / given.step, to_fill)
+  for steps in reverse 1..most + 1 {
     invariant planned == old planned
+    invariant every larger in steps..most + 1 {
+      on_offer(planned, given, larger, closes_at) is none
+    }
 
-    load = try_load(edit planned, given, slot, steps * given.step, closes_at) catch _ { continue }
-    return load
+    load = time_load(planned, given, slot, steps * given.step, closes_at) catch _ { continue }
+    if tie_that_stops(edit planned, given, load.delivery) is none { return load }
   }
 
   none
 }
 
-// Mixes a load of one size at its own time and tries it out, or fails with what stops it.
-fn try_load(
-  edit planned: Schedule,
+// Returns a load of one size at its own time, or fails with what keeps it from starting.
+fn time_load(
+  planned: Schedule,
   given: Supply,
   slot: Slot,
   volume: Volume,
   closes_at: PlantTime,
 ) -> Load fails OrderEnding {
   proved require can_order(planned, given) and planned.placed < planned.form_volume
-  proved require is_ready(planned, given, slot.time)
-  proved require 0 < volume <= given.truck_volume and volume % given.step == 0
-  proved require volume - given.step < planned.form_volume - planned.placed
+  proved require is_ready(planned, given, slot.time) and is_size(planned, given, volume)
 
   claim never panics
+  claim terminates
   claim never (fails :complete)
-  claim planned == old planned
-  claim if succeeds and closes_at <= given.closes_at { can_follow(planned, given, result.delivery) }
+  claim if succeeds {
+    is_timed(planned, given, result.delivery) and slot.time <= result.delivery.mixed_at <= closes_at
+  }
 
   if not planned.can_pump_within(volume, given.seconds_on_site(planned.job.mixes)) { fail :too_old }
   if slot.time > closes_at { fail :closed }
 
   soonest = load_in(planned, given, slot, volume)
-  load = match planned.first_wait(soonest.delivery, closes_at + given.drive) {
+  match planned.first_wait(soonest.delivery, closes_at + given.drive) {
     :no_wait => soonest
     :pause(wait) => {
       later = Slot { time: wait.until - given.drive, held_by: :tie(wait.tie) }
@@ -138,20 +200,32 @@ fn try_load(
     }
     :too_long(tie) => fail :halted(tie)
   }
+}
 
-  outcome = planned.try_out(load.delivery)
+// Returns the tie that keeps a load from all going in or filling the form, if there's one.
+fn tie_that_stops(edit planned: Schedule, given: Supply, load: Delivery) -> Size? {
+  proved require can_order(planned, given) and is_timed(planned, given, load)
+
+  claim never panics
+  claim planned == old planned
+  claim (result is none) == is_taken(planned, load)
+  claim if result is none and load.mixed_at <= given.closes_at { can_follow(planned, given, load) }
+
+  prove load.arrives_at + planned.time_to_pump(load.volume) <= planned.job.workable_until(load)
+  prove (planned.pump_ready_for(planned.leftovers.size) else load.arrives_at) <= load.arrives_at
+  outcome = planned.try_out(load)
   match outcome.reason {
     :emptied | :form_full => {
-      proof if followed_by(planned, load.delivery) is some(after) {
+      proof if followed_by(planned, load) is some(after) {
         prove after.layers.size > planned.layers.size
         starts_on_arrival(after, planned.layers.size)
       }
 
-      load
+      none
     }
-    :would_overload(tie) => fail :halted(tie)
+    :would_overload(tie) => tie
     // There was time to pump it all, so a pause used that up.
-    :too_old => fail :halted(outcome.last_pause?.tie else panic("it never paused"))
+    :too_old => outcome.last_pause?.tie else panic("it never paused")
   }
 }
 

@@ -4,6 +4,7 @@ import random
 import ../pour { Order, Plan }
 import ../src/dispatch { Constraint }
 import ../src/job { Delivery, Job }
+import ../src/mix { StiffeningPoint }
 import ../src/ordering { Load, OrderEnding }
 import ../src/supply { Supply }
 import ./model { Changeover, Lift, Site, overloaded, poured, random_job }
@@ -78,8 +79,11 @@ fn Book.timed(self, volume: Int) -> Load fails OrderEnding {
   Load { delivery: @delivery(volume, @trucks_back(now)[0], now), held_by }
 }
 
-fn Book.next_load(self, closes_at: Int) -> Load? {
-  var best: Load? = none, volume = @supply.step
+type Choice { load: Load, leaves_seam: Bool }
+
+// Returns each size that could be ordered next, from the smallest up.
+fn Book.choices(self, closes_at: Int) -> List<Choice> {
+  var choices = List<Choice>(), volume = @supply.step
   while volume <= @supply.truck_volume and volume - @supply.step < @site.unfilled() {
     load = @timed(volume) catch _ {
       volume += @supply.step
@@ -88,11 +92,19 @@ fn Book.next_load(self, closes_at: Int) -> Load? {
 
     var site = copy @site
     goes_in = site.unload(load.delivery).volume == 0 or site.unfilled() == 0
-    if goes_in and load.delivery.mixed_at <= closes_at { best = load }
+    if goes_in and load.delivery.mixed_at <= closes_at {
+      choices.push(Choice { load, leaves_seam: site.seams != @site.seams })
+    }
+
     volume += @supply.step
   }
 
-  best
+  choices
+}
+
+fn Book.next_load(self, closes_at: Int) -> Load? {
+  choices = @choices(closes_at)
+  choices.last_where(choice => not choice.leaves_seam)?.load else choices.last()?.load
 }
 
 fn Book.ending(self) -> OrderEnding {
@@ -110,9 +122,14 @@ fn Book.ending(self) -> OrderEnding {
   :halted(site.pauses[site.pauses.size - 1].tie)
 }
 
-fn booked(job: Job, supply: Supply) -> Book {
+fn Book.new(job: Job, supply: Supply) -> Book {
   var book = Book { supply, site: Site { job } }
   for truck in job.deliveries { book.send(truck) }
+  book
+}
+
+fn booked(job: Job, supply: Supply) -> Book {
+  var book = Book(job, supply)
   while book.next_load(supply.closes_at) is some(load) {
     book.loads.push(load)
     book.send(load.delivery)
@@ -146,6 +163,58 @@ fn random_request(seed: u64, changeover: Int = 0) -> (Job, Supply) {
   }
 
   (job, supply)
+}
+
+// A random request whose mixes stiffen steadily until well after they've set, so that a wait for
+// the ties often leaves a seam.
+fn seam_prone_request(seed: u64, changeover: Int = 0) -> (Job, Supply) {
+  var (job, supply) = random_request(seed, changeover)
+  for edit mix in job.mixes { mix.stiffening = [StiffeningPoint { age: 150, share: 0 }] }
+  job.crew.vibrator_reach = 0
+  (job, Supply { ..supply, drive: supply.drive / 4, closes_at: supply.closes_at + 300 })
+}
+
+// Returns what could have been ordered in place of each of an order's loads.
+fn choices_for(order: Order, job: Job, supply: Supply) -> List<List<Choice>> {
+  var book = Book(job, supply), choices = List<List<Choice>>()
+  for load in order.loads() {
+    choices.push(book.choices(supply.closes_at))
+    book.send(load.delivery)
+  }
+
+  choices
+}
+
+test "no load leaves a seam if another size could have been ordered without one" (
+  seed: u64,
+  changeover: Changeover,
+) {
+  (job, supply) = seam_prone_request(seed, each(0, changeover))
+  order = Order(job, supply)
+  (plan, choices) = (order.plan(), choices_for(order, job, supply))
+  for seam in plan.seams() {
+    in_its_place = choices.get(plan.layers()[seam.upper_layer].delivery - job.deliveries.size)
+    expect (in_its_place else []).all(choice => choice.leaves_seam)
+  }
+}
+
+test "the seam-prone orders have the model's loads, and often avoid a seam, or can't" {
+  var avoided = 0, unavoidable = 0
+  for seed in 0..300 {
+    (job, supply) = seam_prone_request(u64(seed), seed % 3)
+    (order, book) = (Order(job, supply), booked(job, supply))
+    expect order.loads() == book.loads and order.ending() == book.ending()
+
+    for choices in choices_for(order, job, supply) {
+      if choices.all(choice => choice.leaves_seam) {
+        unavoidable += 1
+      } else if choices[choices.size - 1].leaves_seam {
+        avoided += 1
+      }
+    }
+  }
+
+  expect avoided >= 10 and unavoidable >= 10
 }
 
 test "an order has the model's loads and ending" (seed: u64, changeover: Changeover) {
