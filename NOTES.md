@@ -12,12 +12,13 @@ None.
 6. No layer is placed before its truck arrives, before the layer below is finished, or after its concrete stops being workable.
 7. No layer is empty or deeper than the crew's limit, and each takes as long as the pump needs.
 8. A tie's peak is the greatest load that it takes at any second.
-9. No tie's load, and no pause or halt, depends on when a layer sets.
+9. For the same deliveries, no tie's load, and no pause or halt, depends on when a layer sets.
 10. Nobody who ordered enough to fill the form is told that the concrete ran out.
 11. Planned as ordinary deliveries, ordered loads start on arrival and all go in, except under a step once the form is full.
 12. No ordered load is mixed before its truck is back, or when the plant can't mix it.
 13. An order is `complete` just when it fills the form.
 14. No layer starts sooner than the changeover after a layer from another delivery has ended.
+15. No ordered load leaves a seam under it if another size could have been ordered in its place without one.
 
 ## Other rules
 ### The job
@@ -59,7 +60,8 @@ None.
 - A load that's mixed later for the changeover's sake is held by the `pump`.
 - The plant can mix from opening to closing, both included, and at least the gap after every earlier delivery was mixed. That includes the job's own, whatever their trucks.
 - A truck leaves at the later of its arrival and the end of the last layer from its own or an earlier delivery, even if it placed nothing. The changeover doesn't keep it. It's back once it has returned from all of its trips, and one with none is always back.
-- A load is the largest size that, mixed at its own time, all goes in or fills the form. It may pause between its layers, but is never mixed later for the sake of any layer but its first. Seams don't affect the choice.
+- A size can be ordered if, mixed at its own time, it all goes in or fills the form. It may pause between its layers, but is never mixed later for the sake of any layer but its first.
+- Of those sizes, a load is the largest that leaves no seam under it, or the largest of all if they all do. The layer below counts whether it's from the order or from one of the job's own deliveries.
 - A truck that holds more than 1,000 steps is refused, even if it's only by part of a step.
 - Sizes are whole steps, from one up to what a truck holds, and never more than the fewest that would fill the form.
 - `closed` is judged with the loads so far kept, though a later closing time might have changed them too.

@@ -67,17 +67,7 @@ spec fn can_follow(planned: Schedule, given: Supply, load: Delivery) -> Bool {
     and goes_in(after, given, planned.job.deliveries.size)
 }
 
-// The load of so many steps, mixed at its own time, if it could be ordered next.
-spec fn on_offer(planned: Schedule, given: Supply, steps: Int, closes_at: PlantTime) -> Delivery? {
-  if not can_order(planned, given) or planned.placed == planned.form_volume { return none }
-  if not is_size(planned, given, steps * given.step) { return none }
-
-  slot = first_slot(planned, given)
-  load = time_load(planned, given, slot, steps * given.step, closes_at) catch _ { return none }
-  if is_taken(planned, load.delivery) { load.delivery } else { none }
-}
-
-// It arrives after the layer below has set.
+// The layer below has set by the time that it arrives.
 spec fn leaves_seam(planned: Schedule, load: Delivery) -> Bool {
   planned.layers.last() is some(below) and below.sets_at <= load.arrives_at
 }
@@ -132,6 +122,7 @@ pub fn find_ending(planned: Schedule, given: Supply) -> OrderEnding {
   :halted(tie_that_stops(edit trial, given, step.delivery) else panic("one step would go in"))
 }
 
+// Returns the largest load that leaves no seam under it, or the largest of all if they all do.
 // Every size is tried from the largest down, since one may go in where a smaller one wouldn't. It
 // can be split into thinner layers, or be mixed later and find the concrete below it stiffer.
 fn next_load(edit planned: Schedule, given: Supply, closes_at: PlantTime) -> Load? {
@@ -142,32 +133,51 @@ fn next_load(edit planned: Schedule, given: Supply, closes_at: PlantTime) -> Loa
     can_follow(planned, given, load.delivery)
   }
 
-  // It's only none if no size can be ordered.
-  claim if result is none {
-    every steps: Int { on_offer(planned, given, steps, closes_at) is none }
-  }
-
-  // It leaves no seam if another size could be ordered without one.
-  claim if result is some(load) and leaves_seam(planned, load.delivery) {
-    every steps: Int {
-      if on_offer(planned, given, steps, closes_at) is some(other) { leaves_seam(planned, other) }
+  // If any size could be ordered, there's a load, and it only leaves a seam if that size would.
+  claim every steps: Int {
+    if is_size(planned, given, steps * given.step)
+        and time_load(
+          planned,
+          given,
+          first_slot(planned, given),
+          steps * given.step,
+          closes_at,
+        ) returns other
+        and is_taken(planned, other.delivery) {
+      result is some(load)
+        and if leaves_seam(planned, load.delivery) { leaves_seam(planned, other.delivery) }
     }
   }
 
   slot = first_slot(planned, given)
   to_fill = (planned.form_volume - planned.placed).ceil_div(given.step)
   most = min(given.truck_volume / given.step, to_fill)
+  var largest: Load? = none
   for steps in reverse 1..most + 1 {
     invariant planned == old planned
+    invariant if largest is some(load) and closes_at <= given.closes_at {
+      can_follow(planned, given, load.delivery)
+    }
+
+    // Each larger size leaves a seam, if it can be ordered at all.
     invariant every larger in steps..most + 1 {
-      on_offer(planned, given, larger, closes_at) is none
+      if time_load(planned, given, slot, larger * given.step, closes_at) returns other
+          and is_taken(planned, other.delivery) {
+        largest is not none and leaves_seam(planned, other.delivery)
+      }
     }
 
     load = time_load(planned, given, slot, steps * given.step, closes_at) catch _ { continue }
-    if tie_that_stops(edit planned, given, load.delivery) is none { return load }
+    has_seam = planned.has_set_by(load.delivery.arrives_at)
+    if has_seam and largest is not none { continue }
+    if tie_that_stops(edit planned, given, load.delivery) is not none { continue }
+
+    // No size is mixed before the slot, so if that's too late, they all leave a seam.
+    if not has_seam or planned.has_set_by(slot.time + given.drive) { return load }
+    largest = load
   }
 
-  none
+  largest
 }
 
 // Returns a load of one size at its own time, or fails with what keeps it from starting.

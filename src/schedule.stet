@@ -234,6 +234,11 @@ pub fn Schedule.pump_ready_for(self, delivery: Size) -> Int? {
   if newest.delivery == delivery { newest.ends_at } else { newest.ends_at + @job.crew.changeover }
 }
 
+// Returns whether the top layer has set by `time`, so that one started then would leave a seam.
+pub fn Schedule.has_set_by(self, time: Int) -> Bool {
+  @layers.last() is some(newest) and newest.sets_at <= time
+}
+
 // The seconds that it takes to empty a truck that holds `volume`, or fill the form, with no pause.
 pub spec fn Schedule.time_to_pump(self, volume: Int) -> Int {
   rules.unpaused_time(@job.sections, @job.crew, @placed, min(volume, @form_volume - @placed))
