@@ -232,6 +232,36 @@ test "an order avoids a seam even if it then falls short" {
   expect order.ending() == :closed and order.plan().unfilled() == 250 * liter
 }
 
+// Truck 7 has come on time, and this delivery is listed next.
+fn after_the_first(second: Delivery) -> Job {
+  first = Delivery { ..truckload(7, 1000, 0), arrives_at: 600 }
+  Job { ..slow_to_change(50_000, 300), deliveries: [first, second] }
+}
+
+const canceled = Delivery { ..truckload(8, 0, 20_000), arrives_at: 20_600 }
+
+test "a canceled delivery keeps its place in the list, but neither the plant nor its truck" {
+  order = Order(after_the_first(canceled), two_trucks)
+  expect listed(order) == [(1000, 8, 660, :pump)] and is_seamless_and_complete(order)
+  expect order.plan().layers().map(each => each.delivery) == [0, 2]
+  expect order.plan().leftovers()[1] == Leftover { volume: 0, reason: :emptied }
+}
+
+test "a canceled delivery still has to make sense" {
+  expect Order(after_the_first(Delivery { ..canceled, mix: 1 }), two_trucks) fails :unknown_mix(1)
+  expect Order(
+    after_the_first(Delivery { ..canceled, arrives_at: 0 }),
+    two_trucks,
+  ) fails :arrives_before_mixed(1)
+}
+
+test "a delivery that brings any concrete keeps the plant and its truck, even if it places none" {
+  job = after_the_first(Delivery { ..canceled, volume: 1, arrives_at: 30_000 })
+  order = Order(job, Supply { ..two_trucks, trucks: [8, 7] })
+  expect order.plan().leftovers()[1] == Leftover { volume: 1, reason: :too_old }
+  expect listed(order) == [(1000, 7, 20_120, :plant)]
+}
+
 test "a bad job is refused before a bad supply" {
   no_trucks = Supply { ..plain_supply, trucks: [] }
   expect Order(wall(50_000), no_trucks) fails :no_trucks
