@@ -30,7 +30,7 @@ pub spec fn is_ready(planned: Schedule, given: Supply, time: Int) -> Bool {
   })
     and (any truck in given.trucks { is_back(earlier, planned.layers, given, truck, time) })
     and given.opens_at <= time
-    and every each in earlier { each.mixed_at + given.gap <= time }
+    and every each in earlier { each.volume == 0 or each.mixed_at + given.gap <= time }
 }
 
 // Returns the first slot for a load after a schedule's deliveries, leaving aside the ties and the
@@ -39,6 +39,9 @@ pub fn first_slot(planned: Schedule, given: Supply) -> Slot {
   proved require planned.is_settled() and given.trucks.size > 0
 
   claim is_ready(planned, given, result.time)
+
+  // Nothing else keeps a load waiting.
+  claim not is_ready(planned, given, result.time - 1)
 
   pump = if planned.pump_ready_for(planned.job.deliveries.size) is some(ready) {
     ready - given.drive

@@ -7,7 +7,8 @@ import ./schedule { Schedule }
 import ./supply { Supply }
 
 // The truck has returned from each of its trips among `earlier`. It never leaves the site before it
-// has arrived, or before a layer from its own or an earlier delivery has ended.
+// has arrived, or before a layer from its own or an earlier delivery has ended. A delivery with no
+// concrete isn't a trip.
 pub spec fn is_back(
   earlier: [Delivery],
   layers: [Layer],
@@ -16,7 +17,7 @@ pub spec fn is_back(
   time: Int,
 ) -> Bool {
   every at, trip in earlier {
-    if trip.truck == truck {
+    if trip.truck == truck and trip.volume > 0 {
       trip.arrives_at + given.return_trip <= time and every each in layers {
         if each.delivery <= at { each.ends_at + given.return_trip <= time }
       }
@@ -26,7 +27,7 @@ pub spec fn is_back(
 
 pub spec fn plant_can_mix(earlier: [Delivery], given: Supply, time: Int) -> Bool {
   given.opens_at <= time <= given.closes_at
-    and every each in earlier { each.mixed_at + given.gap <= time }
+    and every each in earlier { each.volume == 0 or each.mixed_at + given.gap <= time }
 }
 
 // It's the supply's concrete, in whole steps that fit in one of its trucks.

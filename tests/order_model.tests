@@ -19,6 +19,8 @@ type Trip { truck: Int, mixed: Int, back: Int }
 fn Book.send(edit self, truck: Delivery) {
   leftover = @site.unload(truck)
   @site.leftovers.push(leftover)
+  if truck.volume == 0 { return }
+
   leaves = max(truck.arrives_at, @site.lifts.last()?.rests_from else Int.min_value())
   @trips.push(Trip {
     truck: truck.truck,
@@ -241,6 +243,32 @@ test "planned as ordinary deliveries, loads give the order's plan, start on arri
 
     left = plan.leftovers()[at].volume
     expect left == 0 or (left < supply.step and plan.unfilled() == 0)
+  }
+}
+
+test "deliveries with no concrete make no difference to an order's loads or its ending" (
+  seed: u64,
+  changeover: Changeover,
+) {
+  var (job, supply) = random_request(seed, each(0, changeover))
+  job.deliveries.retain(truck => truck.volume > 0)
+  order = Order(job, supply)
+
+  var dice = random.new(seed)
+  for _ in 0..3 {
+    mixed_at = dice.below(800) - 100
+    canceled = Delivery {
+      truck: dice.below(6),
+      mix: dice.below(2),
+      volume: 0,
+      temperature: dice.below(41),
+      mixed_at,
+      arrives_at: mixed_at + dice.below(200),
+    }
+
+    job.deliveries.insert(dice.below(job.deliveries.size + 1), canceled)
+    other = Order(job, supply)
+    expect other.loads() == order.loads() and other.ending() == order.ending()
   }
 }
 
