@@ -19,6 +19,7 @@ None.
 13. An order is `complete` just when it fills the form.
 14. No layer starts sooner than the changeover after a layer from another delivery has ended.
 15. No ordered load leaves a seam under it if another size could have been ordered in its place without one.
+16. A delivery with no concrete makes no difference to an order's loads or its ending.
 
 ## Other rules
 ### The job
@@ -58,8 +59,9 @@ None.
 - The job's own deliveries come first, and are planned as if there were no order. Loads are added after them until the form is full.
 - A load of a given size is mixed at the earliest second when the last layer and the changeover after it will have ended by its arrival, one of the supply's trucks is back, the plant can mix it, and its first layer can start on arrival without overloading a tie. The first listed truck that's back at that second takes it.
 - A load that's mixed later for the changeover's sake is held by the `pump`.
-- The plant can mix from opening to closing, both included, and at least the gap after every earlier delivery was mixed. That includes the job's own, whatever their trucks.
-- A truck leaves at the later of its arrival and the end of the last layer from its own or an earlier delivery, even if it placed nothing. The changeover doesn't keep it. It's back once it has returned from all of its trips, and one with none is always back.
+- The plant can mix from opening to closing, both included, and at least the gap after every earlier delivery with any concrete was mixed. That includes the job's own, whatever their trucks.
+- A truck that brought any concrete leaves at the later of its arrival and the end of the last layer from its own or an earlier delivery, even if it placed nothing. The changeover doesn't keep it. It's back once it has returned from all of its trips, and one with none is always back.
+- A delivery with no concrete keeps neither the plant nor its truck busy. It keeps its position and its leftover, and is refused if it doesn't make sense, like any other.
 - A size can be ordered if, mixed at its own time, it all goes in or fills the form. It may pause between its layers, but is never mixed later for the sake of any layer but its first.
 - Of those sizes, a load is the largest that leaves no seam under it, or the largest of all if they all do. The layer below counts whether it's from the order or from one of the job's own deliveries.
 - A truck that holds more than 1,000 steps is refused, even if it's only by part of a step.

@@ -1,4 +1,5 @@
-// When the pump, the trucks and the plant are ready for another load, and which truck takes it.
+// When the pump, the trucks and the plant are ready for another load, and which truck takes it. A
+// delivery with no concrete keeps none of them busy.
 
 import ./promises { is_back }
 import ./schedule { Schedule }
@@ -53,10 +54,11 @@ pub fn first_slot(planned: Schedule, given: Supply) -> Slot {
   for number in given.trucks { truck = min(truck, back_at(planned, given, number)) }
   for at, delivery in planned.job.deliveries {
     // The plant is open, and the gap has passed since each delivery so far was mixed.
-    invariant given.opens_at <= plant
-      and every each in planned.job.deliveries[..at] { each.mixed_at + given.gap <= plant }
+    invariant given.opens_at <= plant and every each in planned.job.deliveries[..at] {
+      each.volume == 0 or each.mixed_at + given.gap <= plant
+    }
 
-    plant = max(plant, delivery.mixed_at + given.gap)
+    if delivery.volume > 0 { plant = max(plant, delivery.mixed_at + given.gap) }
   }
 
   time = max(pump, max(truck, plant))
@@ -84,7 +86,9 @@ fn back_at(planned: Schedule, given: Supply, truck: Int) -> Int {
 
   var back = always_ready
   for at, delivery in planned.job.deliveries {
-    if delivery.truck == truck { back = max(back, leaves_at(planned, at) + given.return_trip) }
+    if delivery.truck == truck and delivery.volume > 0 {
+      back = max(back, leaves_at(planned, at) + given.return_trip)
+    }
   }
 
   back

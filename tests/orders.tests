@@ -325,13 +325,17 @@ test "a halt names the tie that no wait would satisfy, even if the plant has clo
 test "a delivery at the end of the clock leaves the plant closed, or the truck never back" {
   last_second = 100_000_000_000
   mixed_at = each(0, last_second)
-  job = Job {
+  var job = Job {
     ..wall(50_000),
-    deliveries: [Delivery { ..truckload(7, 0, mixed_at), arrives_at: last_second }],
+    deliveries: [Delivery { ..truckload(7, 1, mixed_at), arrives_at: last_second }],
   }
 
-  order = Order(job, Supply { ..plain_supply, trucks: [7], closes_at: latest_closing })
+  supply = Supply { ..plain_supply, trucks: [7], closes_at: latest_closing }
+  order = Order(job, supply)
   expect order.loads().is_empty() and order.ending() == :closed
+
+  job.deliveries[0].volume = 0
+  expect Order(job, supply).ending() == :complete
 }
 
 test "numbers at the ends of their ranges give an order" {
