@@ -65,7 +65,7 @@ int main(void) {
 | `pour_Plan_leftovers` | What each truck takes back, and why |
 | `pour_Plan_unfilled` | The room that's left in the form |
 
-Slices last until their plan is dropped. A plan only holds for its own times and temperatures, so make a new one when a truck comes early, late or cold.
+Slices last until their plan is dropped. A plan only holds for its own times and temperatures, so make a new one when a truck comes early, late or cold. **Move a late truck down the list,** behind those that will now arrive before it. Deliveries are poured as they're listed, so a load that's already on site would wait for it, and could go back as too old.
 
 The crew's `changeover` is the time that it takes one truck to pull out and the next to back up to the pump, from 0 to 100,000,000 seconds. It's 0 if you leave it out, as above, and `.changeover = 300` allows five minutes. A layer can't start until that long after a layer from another delivery has ended, even if both came in the same truck. It runs whether or not the next truck has arrived, so one that comes late enough loses no time. It isn't listed as a pause, but the concrete goes on aging, so it can shorten a pause, leave a seam or send a load back as too old.
 
@@ -74,7 +74,9 @@ A job that doesn't make sense, such as one with a band of wall that no tie holds
 A wall of 1,000 layers and 10,000 ties takes about 2 seconds and 14 MB. The time grows faster than the layers do, so 10,000 of them take over a minute.
 
 ## Work out an order
-`pour_Order_new` takes a job and a supply, and adds loads until the form is full. Each is the largest that will go in, mixed as early as it can be without waiting on site to start, so it arrives no sooner than the changeover ends. The job's own deliveries come first, so to reorder in mid-pour, list those that are already mixed. NOTES.md has the exact rules.
+`pour_Order_new` takes a job and a supply, and adds loads until the form is full. Each is the largest that will go in, mixed as early as it can be without waiting on site to start, so it arrives no sooner than the changeover ends. NOTES.md has the exact rules.
+
+The job's own deliveries come first, so to reorder in mid-pour, list those that are already mixed. A canceled one can stay in the list with a volume of 0. **Also set `opens_at` to the present time, if that's later than the plant's opening.** The library doesn't know what time it is, and could otherwise ask for a load in the past. If the plant has closed by then, the supply is refused.
 
 ```c
 #include "pour.h"

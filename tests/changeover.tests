@@ -112,3 +112,15 @@ test "a load that can't outlast the changeover goes back as too old, and no tie 
   expect plan.leftovers()[1] == Leftover { volume: 1000 * liter, reason: :too_old }
   expect plan.ending() == :sent_back(1) and plan.pauses().is_empty()
 }
+
+test "a late truck wastes a load that's waiting on site, unless it's moved down the list" {
+  var job = two_trucks()
+  job.deliveries[0] = Delivery { ..truckload(7, 1000, 5000), arrives_at: 5600 }
+
+  plan = Plan(job)
+  expect plan.leftovers()[1] == Leftover { volume: 1000 * liter, reason: :too_old }
+  expect plan.ending() == :sent_back(1)
+
+  job.deliveries.swap(0, 1)
+  expect starts(Plan(job)) == [600, 5600] and is_uneventful(Plan(job))
+}

@@ -262,6 +262,16 @@ test "a delivery that brings any concrete keeps the plant and its truck, even if
   expect listed(order) == [(1000, 7, 20_120, :plant)]
 }
 
+test "a reorder is only kept out of the past by the plant's opening" {
+  job = after_the_first(Delivery { ..truckload(8, 1000, 120), arrives_at: 6000 })
+  order = Order(job, two_trucks)
+  expect order.plan().leftovers()[1].reason == :too_old
+  expect listed(order) == [(1000, 7, 1860, :truck)] and is_seamless_and_complete(order)
+
+  from_now = Order(job, Supply { ..two_trucks, opens_at: 6000 })
+  expect listed(from_now) == [(1000, 7, 6000, :plant)] and is_seamless_and_complete(from_now)
+}
+
 test "a bad job is refused before a bad supply" {
   no_trucks = Supply { ..plain_supply, trucks: [] }
   expect Order(wall(50_000), no_trucks) fails :no_trucks
