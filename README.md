@@ -74,7 +74,7 @@ A job that doesn't make sense, such as one with a band of wall that no tie holds
 A wall of 1,000 layers and 10,000 ties takes about 2 seconds and 14 MB. The time grows faster than the layers do, so 10,000 of them take over a minute.
 
 ## Work out an order
-`pour_Order_new` takes a job and a supply, and adds loads until the form is full. Each is the largest that will go in, mixed as early as it can be without waiting on site to start, so it arrives no sooner than the changeover ends. NOTES.md has the exact rules.
+`pour_Order_new` takes a job and a supply, and adds loads until the form is full. Each is mixed as early as it can be without waiting on site to start, so it arrives no sooner than the changeover ends. Of the sizes that will go in, it's the largest that leaves no seam under it, or the largest of all if they all do. Loads are chosen one at a time, so **an order may fall short where one with a seam would have filled the form.** NOTES.md has the exact rules.
 
 The job's own deliveries come first, so to reorder in mid-pour, list those that are already mixed. A canceled one can stay in the list with a volume of 0. **Also set `opens_at` to the present time, if that's later than the plant's opening.** The library doesn't know what time it is, and could otherwise ask for a load in the past. If the plant has closed by then, the supply is refused.
 
@@ -131,7 +131,19 @@ A supply that doesn't make sense fails with a `pour_Problem`, as a job does. A n
 | `opens_at`, `closes_at` | Within 99,900,000,000 s of 0, so Unix time will do |
 | `mix`, `temperature`, `trucks` | As for a delivery: a position in the job's mixes, −100 to 100 °C, and any numbers |
 
-An order of 100 loads, for 100 rows of ties with 32 steps to a truck, takes about 0.2 seconds, even if most sizes have to be tried. The time grows with the steps, the layers and the square of the loads: 1,000 steps to a truck take about 3 seconds, and 1,000 loads for 1,000 ties about 5. Tall ties cost more too: if all 100 hold the whole of a wall of 200 layers, 100 loads can take up to 3 seconds.
+An order's time grows with the steps to a truck, the number of ties, the layers and the square of the loads. These are for walls where most sizes have to be tried, because the ties can't take the larger ones or they'd leave a seam:
+
+| Loads | Ties | Steps to a truck | Seconds |
+|-|-|-|-|
+| 100 | 100 | 32 | 0.1 |
+| 100 | 100 | 1,000 | 2 |
+| 100 | 1,000 | 1,000 | 8 |
+| 100 | 10,000 | 1,000 | 50 |
+| 1,000 | 1,000 | 32 | 7 |
+
+Tall ties cost more too: if all 100 hold the whole of a wall of 200 layers, the first of those orders can take up to 3 seconds.
+
+The points on a stiffening curve count for little. A 9 m wall of 24 loads, with 104 ties and 800 steps to a truck, takes about 2 seconds with a point every hour, and 3 with one every second for a day.
 
 ## What's proved
 If its numbers are in range, a job or a supply is refused just when it breaks a condition in src/validity.stet. Making a plan, reading its tie loads and working out an order can't overflow, crash or loop forever, though a large enough job could run out of memory.
@@ -159,20 +171,24 @@ Pauses and halts are judged one layer at a time, so the plan isn't proved to be 
 These hold for every order that's returned. Here a load is a truckload that the order adds. The job's own deliveries are taken as given, so they may still wait, go back, or clash over a truck or the plant.
 - **The order's plan is the one that `pour_Plan_new` gives** for the job with the loads added at the end, so all of the above holds for it.
 - **Each load starts on arrival and all goes in,** though it may pause between layers. The one that fills the form may have less than a step left over.
-- **No load is mixed before its truck is back** from every earlier trip, whether that was for the order or for one of the job's own deliveries.
-- **No load is mixed when the plant can't mix it:** before opening, after closing, or sooner than the gap after any earlier delivery was mixed.
+- **No load is mixed before its truck is back** from every earlier trip, whether that was for the order or for one of the job's own deliveries. A delivery with no concrete isn't a trip.
+- **No load is mixed when the plant can't mix it:** before opening, after closing, or sooner than the gap after any earlier delivery with concrete in it was mixed.
 - Each load is a whole number of steps that fits in one of the supply's trucks. It has the supply's mix and temperature, and arrives one drive after it's mixed.
 - **An order is complete just when it fills the form.** Its plan may still have seams.
 
-Why an order falls short is only tested. Loads are chosen one at a time, largest first, so smaller ones might fill the form, finish sooner or avoid a seam.
+This is proved of the step that chooses each load:
+- **It only chooses a load that leaves a seam if every size that could be ordered would leave one,** and only gives up if no size could be. Each size is taken at the time that the library works out for it. That this is its earliest, and that no size is wrongly ruled out as it's timed, are only tested.
+
+Why an order falls short is only tested. Loads are chosen one at a time, so other sizes for the earlier ones might fill the form, finish sooner or avoid a later seam.
 
 ## What's only tested
 - That whole plans match a slow model that tries every second (tests/model.tests).
-- That an order has every load that it could, each the largest and earliest that the rules allow, on the first truck that's back. The same goes for what holds each load back, and which ending an incomplete order gets. They all match a slow model that tries every size at every second (tests/order_model.tests).
+- That an order has every load that it could, each of the size that the rules choose and as early as they allow, on the first truck that's back. The same goes for what holds each load back, and which ending an incomplete order gets. They all match a slow model that tries every size at every second (tests/order_model.tests).
+- That a delivery with no concrete makes no difference to an order's loads or its ending. No claim compares two orders.
 - That a changeover of 0 gives the answers that the library gave before it had one. The tests from then still run, and the models try each job both with and without one.
-- That other setting times give the same loads, pauses and halts. No claim compares two plans.
+- That for the same deliveries, other setting times give the same tie loads, pauses and halts. No claim compares two plans.
 - That a truckload goes into the fewest layers, of equal depth. The proofs only show that each layer follows the formula in src/rules.stet.
 - Which problem a refusal names, and which tie is named when several would be overloaded.
-- The C interface, `pour_from_liters`, the examples above, an order's speed and the sample planner (hosts/c/tests.c, hosts/c/planner_tests.c and test/hosts.sh).
+- The C interface, `pour_from_liters`, the examples above, an order's speed and the sample planner (hosts/c/tests.c, hosts/c/speed_tests.c, hosts/c/planner_tests.c and test/hosts.sh).
 
 The ranges of numbers from C are checked on every call.
