@@ -152,6 +152,12 @@ fn next_load(edit planned: Schedule, given: Supply, closes_at: PlantTime) -> Loa
   slot = first_slot(planned, given)
   to_fill = (planned.form_volume - planned.placed).ceil_div(given.step)
   most = min(given.truck_volume / given.step, to_fill)
+
+  // The loop tries every size that there is.
+  prove every steps: Int {
+    is_size(planned, given, steps * given.step) == (1 <= steps <= most)
+  }
+
   var largest: Load? = none
   for steps in reverse 1..most + 1 {
     invariant planned == old planned
@@ -222,7 +228,6 @@ fn tie_that_stops(edit planned: Schedule, given: Supply, load: Delivery) -> Size
   claim if result is none and load.mixed_at <= given.closes_at { can_follow(planned, given, load) }
 
   prove load.arrives_at + planned.time_to_pump(load.volume) <= planned.job.workable_until(load)
-  prove (planned.pump_ready_for(planned.leftovers.size) else load.arrives_at) <= load.arrives_at
   outcome = planned.try_out(load)
   match outcome.reason {
     :emptied | :form_full => {

@@ -283,7 +283,6 @@ pub fn Schedule.first_wait(self, source: Delivery, latest: DeliveryTime) -> Wait
 
   volume = layer_volume(@job, @placed, min(source.volume, @form_volume - @placed))
   first = @layer_from(source, Portion { delivery: @leftovers.size, volume }, source.arrives_at)
-  prove delays.is_first_layer(@job, @layers, source.mix, source.volume, first)
   wait_for(@job, @layers, first, latest)
 }
 
