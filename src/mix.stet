@@ -57,6 +57,9 @@ pub spec fn curve_share(curve: [StiffeningPoint], age: Int) -> Int {
   before.share - fall.floor_div(after.age - before.age)
 }
 
+// A curve this short is quicker to walk than to search by halves.
+const few_points = 32
+
 // Returns the share at an age, rounded up so that a load is never underestimated.
 pub fn share_at(curve: [StiffeningPoint], age: Int) -> Share {
   require age >= 0
@@ -64,7 +67,12 @@ pub fn share_at(curve: [StiffeningPoint], age: Int) -> Share {
 
   claim result == curve_share(curve, age)
 
-  next = curve.partition_point(point => point.age <= age)
+  next = if curve.size <= few_points {
+    curve.find_where(point => age < point.age) else curve.size
+  } else {
+    curve.partition_point(point => point.age <= age)
+  }
+
   before = curve.get(next - 1) else just_vibrated
   after = curve.get(next) else return before.share
   weighted = before.share * (after.age - age) + after.share * (age - before.age)
