@@ -24,7 +24,7 @@ test "a halt stands until a later truck places a layer" {
 }
 
 test "a pause that leaves the rest of a truckload too old isn't a halt" {
-  delivery = Delivery { ..truckload(1, 3000, 0), arrives_at: 2 * hour }
+  delivery = truckload(1, 3000, 0, arrives_at: 2 * hour)
   plan = Plan(plain_job(30_000, [delivery]))
   expect plan.pauses().size == 1 and plan.ending() == :out_of_concrete
   expect plan.leftovers() == [Leftover { volume: 1000 * liter, reason: :too_old }]

@@ -1,14 +1,11 @@
+// A load here that takes 5 hours to arrive is too old, so it places nothing.
+
 import ./job { Delivery }
 import ./samples { hour, plain_job, plain_supply, truckload }
 
 const only_seven = Supply { ..plain_supply, trucks: [7] }
 
 fn poured(deliveries: [Delivery]) -> Schedule { Schedule(plain_job(90_000, deliveries)) }
-
-// It arrives too old, so it places nothing.
-fn stale(truck: Int, mixed_at: Int) -> Delivery {
-  Delivery { ..truckload(truck, 1000, mixed_at), arrives_at: mixed_at + 5 * hour }
-}
 
 expect first_slot(poured([]), plain_supply) == Slot { time: 0, held_by: :plant }
 
@@ -21,17 +18,21 @@ test "the pump comes before the truck, and the truck before the plant, if they t
 }
 
 test "the gap follows the latest mixing, whatever its truck and its place in the list" {
-  planned = poured([stale(1, hour), stale(2, 0)])
+  planned = poured([
+    truckload(1, 1000, hour, arrives_at: 6 * hour),
+    truckload(2, 1000, 0, arrives_at: 5 * hour),
+  ])
   expect first_slot(planned, plain_supply) == Slot { time: hour + 120, held_by: :plant }
 }
 
 test "a truck that places nothing leaves once the earlier ones are done, and not the later" {
-  planned = poured([truckload(1, 1000, 0), stale(7, -5 * hour), truckload(2, 1000, 0)])
+  too_old = truckload(7, 1000, -5 * hour, arrives_at: 0)
+  planned = poured([truckload(1, 1000, 0), too_old, truckload(2, 1000, 0)])
   expect first_slot(planned, only_seven) == Slot { time: 360 + 900, held_by: :truck }
 }
 
 test "a truck is only back once it has returned from every trip" {
-  planned = poured([stale(7, 0), truckload(7, 1000, 0)])
+  planned = poured([truckload(7, 1000, 0, arrives_at: 5 * hour), truckload(7, 1000, 0)])
   expect first_slot(planned, only_seven) == Slot { time: 5 * hour + 900, held_by: :truck }
 }
 

@@ -22,15 +22,15 @@ pub const plain_mix = Mix {
   sets_after: 4 * hour,
 }
 
-// A load at 20 °C that arrives as soon as it's mixed.
-pub fn truckload(truck: Int, liters: Int, time: Int) -> Delivery {
+// A load at 20 °C. Unless it's given a time to arrive, it does so as soon as it's mixed.
+pub fn truckload(truck: Int, liters: Int, mixed_at: Int, arrives_at: Int? = none) -> Delivery {
   Delivery {
     truck,
     mix: 0,
     volume: liters * liter,
     temperature: 20,
-    mixed_at: time,
-    arrives_at: time,
+    mixed_at,
+    arrives_at: arrives_at else mixed_at,
   }
 }
 
@@ -51,13 +51,18 @@ pub fn plain_job(capacity: Newtons, deliveries: [Delivery]) -> Job {
   }
 }
 
-// The lower half of that wall, with a vibrator that goes 150 mm into the layer below. Its mix stops
-// pushing after an hour's rest, is workable for 90 minutes, and sets at 4 hours.
-pub fn low_job(capacity: Newtons, deliveries: [Delivery]) -> Job {
+// The lower half of that wall. Its mix stops pushing after an hour's rest, is workable for 90
+// minutes, and sets at 4 hours. With no reach, the vibrator stays in the newest layer.
+pub fn low_job(
+  capacity: Newtons,
+  deliveries: [Delivery] = [],
+  reach: Int = 0,
+  changeover: Int = 0,
+) -> Job {
   var job = plain_job(capacity, deliveries)
   job.sections[0].top = 2000
   job.ties.truncate(2)
-  job.crew.vibrator_reach = 150
+  job.crew = Crew { ..job.crew, vibrator_reach: reach, changeover }
   job.mixes[0] = Mix {
     ..plain_mix,
     stiffening: [StiffeningPoint { age: hour, share: 0 }],
@@ -81,6 +86,8 @@ pub const plain_supply = Supply {
   closes_at: 10 * hour,
   gap: 120,
 }
+
+pub const two_truck_supply = Supply { ..plain_supply, trucks: [7, 8] }
 
 // Layers of the plain mix, each a meter deep, and mixed and placed in an instant at its time.
 pub fn plain_layers(times: [Int]) -> List<Layer> {

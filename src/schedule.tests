@@ -124,8 +124,8 @@ test "the wait for a delivery's first layer is known before it's added, however 
   schedule = Schedule(plain_job(30_000, [truckload(1, 1000, 0)]))
   expect schedule.first_wait(truckload(2, 700, 360), 360) == :no_wait
 
-  stale = Delivery { ..truckload(2, 2000, -9 * hour), arrives_at: 360 }
-  expect schedule.first_wait(stale, each(3240, 9 * hour))
+  too_old = truckload(2, 2000, -9 * hour, arrives_at: 360)
+  expect schedule.first_wait(too_old, each(3240, 9 * hour))
     == :pause(Pause { before_layer: 1, from: 360, until: 3240, tie: 0 })
-  expect schedule.first_wait(stale, 3239) == :too_long(0)
+  expect schedule.first_wait(too_old, 3239) == :too_long(0)
 }

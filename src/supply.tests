@@ -2,7 +2,7 @@ import ./samples { low_job, plain_supply }
 import ./units { liter }
 
 fn problem_with(given: Supply) -> Problem? {
-  given.validate(low_job(50_000, []).mixes) catch problem { return problem }
+  given.validate(low_job(50_000).mixes) catch problem { return problem }
   none
 }
 

@@ -1,31 +1,28 @@
 // A plan only says that the concrete ran out if too little was ordered.
 
 import ../pour { Plan }
-import ../src/job { Crew, Delivery }
+import ../src/job { Delivery }
 import ../src/samples { low_job, truckload }
 import ../src/schedule { Leftover, Pause }
 import ../src/units { liter }
 
-// It's mixed at 0, and arrives at `time`.
-fn delayed_load(truck: Int, liters: Int, time: Int) -> Delivery {
-  Delivery { ..truckload(truck, liters, 0), arrives_at: time }
-}
-
 test "just enough is ordered, and a load arrives too old" {
-  plan = Plan(low_job(40_000, [truckload(7, 1000, 0), delayed_load(9, 1000, 6000)]))
+  trucks = [truckload(7, 1000, 0), truckload(9, 1000, 0, arrives_at: 6000)]
+  plan = Plan(low_job(40_000, trucks, reach: 150))
   expect plan.leftovers()[1] == Leftover { volume: 1000 * liter, reason: :too_old }
   expect plan.ending() == :sent_back(1) and plan.unfilled() == 1000 * liter
 }
 
 test "a liter too little is ordered, and a load arrives too old" {
-  plan = Plan(low_job(40_000, [truckload(7, 999, 0), delayed_load(9, 1000, 6000)]))
+  trucks = [truckload(7, 999, 0), truckload(9, 1000, 0, arrives_at: 6000)]
+  plan = Plan(low_job(40_000, trucks, reach: 150))
   expect plan.leftovers()[1] == Leftover { volume: 1000 * liter, reason: :too_old }
   expect plan.ending() == :out_of_concrete and plan.unfilled() == 1001 * liter
 }
 
 test "a load goes back for a tie's sake, and a smaller one is placed after it" {
   trucks = [truckload(7, 1000, 0), truckload(8, 1000, 1000), truckload(9, 500, 2000)]
-  plan = Plan(low_job(30_000, trucks))
+  plan = Plan(low_job(30_000, trucks, reach: 150))
   expect plan.leftovers()[1] == Leftover { volume: 1000 * liter, reason: :would_overload(0) }
   expect plan.layers().map(each => (each.delivery, each.starts_at, each.ends_at))
     == [(0, 0, 360), (2, 2000, 2180)]
@@ -33,8 +30,8 @@ test "a load goes back for a tie's sake, and a smaller one is placed after it" {
 }
 
 test "a pause leaves the rest of the only load too old" {
-  var job = low_job(20_000, [delayed_load(7, 2000, 4200)])
-  job.crew = Crew { ..job.crew, max_layer_depth: 500, vibrator_reach: 0 }
+  var job = low_job(20_000, [truckload(7, 2000, 0, arrives_at: 4200)])
+  job.crew.max_layer_depth = 500
 
   plan = Plan(job)
   expect plan.layers().map(each => each.starts_at) == [4200, 4380, 5169]
@@ -44,20 +41,25 @@ test "a pause leaves the rest of the only load too old" {
 }
 
 test "the first delivery to take concrete back is named, and an empty truck takes none" {
-  trucks = [delayed_load(7, 0, 6000), delayed_load(8, 1, 6000), delayed_load(9, 2000, 6000)]
-  expect Plan(low_job(40_000, trucks)).ending() == :sent_back(1)
+  trucks = [
+    truckload(7, 0, 0, arrives_at: 6000),
+    truckload(8, 1, 0, arrives_at: 6000),
+    truckload(9, 2000, 0, arrives_at: 6000),
+  ]
+  expect Plan(low_job(40_000, trucks, reach: 150)).ending() == :sent_back(1)
 }
 
 test "a halt comes first, however much was ordered" {
-  expect Plan(low_job(12_499, [truckload(7, each(1000, 2000), 0)])).ending() == :halted(0)
+  expect Plan(low_job(12_499, [truckload(7, each(1000, 2000), 0)], reach: 150)).ending()
+    == :halted(0)
 }
 
 test "an order may be empty, a cubic millimeter short, or too large to add up in 64 bits" {
-  expect Plan(low_job(40_000, [])).ending() == :out_of_concrete
+  expect Plan(low_job(40_000, reach: 150)).ending() == :out_of_concrete
 
-  short = Delivery { ..delayed_load(7, 0, 6000), volume: 2000 * liter - 1 }
-  expect Plan(low_job(40_000, [short])).ending() == :out_of_concrete
+  short = Delivery { ..truckload(7, 0, 0, arrives_at: 6000), volume: 2000 * liter - 1 }
+  expect Plan(low_job(40_000, [short], reach: 150)).ending() == :out_of_concrete
 
   huge = Delivery { ..short, volume: Int.max_value() }
-  expect Plan(low_job(40_000, [huge, huge, huge])).ending() == :sent_back(0)
+  expect Plan(low_job(40_000, [huge, huge, huge], reach: 150)).ending() == :sent_back(0)
 }

@@ -11,14 +11,14 @@ import ../src/units { liter }
 fn peak_loads(plan: Plan) -> List<Int> { plan.peaks().map(peak => Int(peak.load)) }
 
 test "the pour halts, and doesn't wait for the layer below to set" {
-  plan = Plan(low_job(30_000, [truckload(1, 1000, 0), truckload(2, 1000, 12_000)]))
+  plan = Plan(low_job(30_000, [truckload(1, 1000, 0), truckload(2, 1000, 12_000)], reach: 150))
   expect plan.layers().size == 1 and plan.pauses().is_empty() and plan.seams().is_empty()
   expect plan.leftovers()[1] == Leftover { volume: 1000 * liter, reason: :would_overload(0) }
   expect plan.ending() == :halted(0) and peak_loads(plan) == [12_500, 0]
 }
 
 test "a layer that has set is loosened, and still leaves a seam" {
-  plan = Plan(low_job(40_000, [truckload(1, 1000, 0), truckload(2, 1000, 20_000)]))
+  plan = Plan(low_job(40_000, [truckload(1, 1000, 0), truckload(2, 1000, 20_000)], reach: 150))
   upper = plan.layers()[1]
   expect (upper.starts_at, upper.ends_at, upper.lowest_vibrated) == (20_000, 20_360, 0)
   expect plan.seams() == [Seam { upper_layer: 1, height: 1000, set_at: 14_400, covered_at: 20_000 }]
@@ -27,7 +27,7 @@ test "a layer that has set is loosened, and still leaves a seam" {
 
 test "a film that has set doesn't hide the soft concrete under it" {
   film = Delivery { ..truckload(2, 50, 400), mix: 1 }
-  var job = low_job(40_000, [truckload(1, 1000, 0), film, truckload(3, 950, 6000)])
+  var job = low_job(40_000, [truckload(1, 1000, 0), film, truckload(3, 950, 6000)], reach: 150)
   job.mixes.push(Mix { ..job.mixes[0], workable_for: 600, sets_after: 1200 })
 
   plan = Plan(job)
@@ -37,10 +37,7 @@ test "a film that has set doesn't hide the soft concrete under it" {
 }
 
 test "a vibrator with no reach stays in the new layer" {
-  var job = low_job(30_000, [truckload(1, 1000, 0), truckload(2, 1000, 12_000)])
-  job.crew.vibrator_reach = 0
-
-  plan = Plan(job)
+  plan = Plan(low_job(30_000, [truckload(1, 1000, 0), truckload(2, 1000, 12_000)], reach: 0))
   expect plan.layers()[1].starts_at == 12_000 and plan.layers()[1].lowest_vibrated == 1
   expect plan.pauses().is_empty() and plan.seams().is_empty()
   expect plan.ending() == :full and peak_loads(plan) == [12_500, 12_500]
