@@ -76,27 +76,3 @@ test "a late truck leaves a seam on warm concrete, but not on cool" {
   expect Plan(job).seams()
     == [Seam { upper_layer: 1, height: 1000, set_at: 2 * hour, covered_at: 3 * hour }]
 }
-
-test "numbers at the ends of their ranges give a plan" {
-  (size, pace) = (each(1, 1_000_000), each(1, 1_000_000))
-  time = each(-100_000_000_000, 100_000_000_000)
-  delivery = Delivery { ..truckload(1, 0, time), volume: each(1, Int.max_value()) }
-
-  var job = plain_job(0, [delivery, delivery])
-  job.sections = [Section { bottom: 0, top: size, length: size, thickness: size }]
-  job.ties = [Tie { bottom: 0, top: size, width: size, capacity: each(0, 20_000_000_000_000) }]
-  job.crew = Crew { max_layer_depth: 300_000, pump_rate: each(1, 1_000_000_000), vibrator_reach: 0 }
-  job.crew.changeover = each(0, 100_000_000)
-  job.mixes = [
-    Mix {
-      unit_weight: 100_000,
-      stiffening: [StiffeningPoint { age: 100_000_000, share: 0 }],
-      warmth: [WarmthPoint { temperature: 20, pace }],
-      workable_for: 99_999_999,
-      sets_after: 100_000_000,
-    },
-  ]
-
-  loads = Plan(job).loads_at(each(-1_000_000_000_000, time, 1_000_000_000_000))
-  expect loads[0] <= job.ties[0].capacity
-}

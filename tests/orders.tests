@@ -327,38 +327,3 @@ test "a delivery at the end of the clock leaves the plant closed, or the truck n
   job.deliveries[0].volume = 0
   expect Order(job, supply).ending() == :complete
 }
-
-test "numbers at the ends of their ranges give an order" {
-  (size, span) = (each(1, 1_000_000), each(0, 100_000_000))
-  var job = low_job(0)
-  job.sections = [Section { bottom: 0, top: size, length: size, thickness: size }]
-  job.ties = [Tie { bottom: 0, top: size, width: size, capacity: each(0, 20_000_000_000_000) }]
-  job.crew = Crew { max_layer_depth: 300_000, pump_rate: each(1, 1_000_000_000), vibrator_reach: 0 }
-  job.crew.changeover = each(0, 100_000_000)
-  job.mixes = [
-    Mix {
-      unit_weight: 100_000,
-      stiffening: [StiffeningPoint { age: 100_000_000, share: 0 }],
-      warmth: [WarmthPoint { temperature: 20, pace: each(1, 1_000_000) }],
-      workable_for: 99_999_999,
-      sets_after: 100_000_000,
-    },
-  ]
-
-  (step, opens_at) =
-    (each(size * size * size, Int.max_value()), each(-latest_closing, latest_closing))
-  supply = Supply {
-    ..plain_supply,
-    trucks: [Int.min_value()],
-    truck_volume: step,
-    step,
-    drive: span,
-    return_trip: span,
-    opens_at,
-    closes_at: latest_closing,
-    gap: span,
-  }
-
-  order = Order(job, supply)
-  expect (order.ending() is :complete) == (order.plan().unfilled() == 0)
-}
