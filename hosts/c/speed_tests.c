@@ -1,4 +1,4 @@
-// Times orders whose stiffening curves have many points, as a logger's do.
+// Times orders that have many loads, or whose stiffening curves have many points, as a logger's do.
 
 #include "pour.h"
 
@@ -11,11 +11,12 @@
 
 enum { hour = 3600, day = 24 * hour };
 
+static pour_WarmthPoint mild = {.temperature = 20, .pace = 1000};
+
 // A wall 9 m tall, with up to 13 columns of ties, and a point on its curve every so many seconds.
 // Each call resets the arrays that the job points to.
 static pour_Job logged_wall(int interval, int columns) {
   static pour_Section section = {.top = 9000, .length = 15000, .thickness = 450};
-  static pour_WarmthPoint mild = {.temperature = 20, .pace = 1000};
   static pour_Tie ties[13 * 8];
   static pour_StiffeningPoint curve[day];
   static pour_Mix mix;
@@ -74,6 +75,49 @@ static TimedOrder timed_order(pour_Job job, pour_Supply supply) {
   pour_OrderOrProblem result = pour_Order_new(&job, &supply);
   assert(result.kind == pour_OrderOrProblem_ok);
   return (TimedOrder){result.ok, (double)(clock() - start) / CLOCKS_PER_SEC};
+}
+
+// The ties only allow four steps at a time, so each load is found after 28 larger sizes have failed.
+static void an_order_of_a_hundred_loads_takes_under_a_second(void) {
+  static pour_Tie ties[100];
+  for (int row = 0; row < 100; row++) {
+    ties[row] =
+        (pour_Tie){.bottom = row * 1000, .top = (row + 1) * 1000, .width = 1000, .capacity = 15000};
+  }
+
+  pour_Section section = {.top = 100000, .length = 4000, .thickness = 250};
+  pour_StiffeningPoint stiff = {.age = 4 * hour, .share = 0};
+  pour_Mix mix = {
+      .unit_weight = 25000,
+      .stiffening = {.data = &stiff, .size = 1},
+      .warmth = {.data = &mild, .size = 1},
+      .workable_for = 5400,
+      .sets_after = 4 * hour,
+  };
+
+  pour_Job job = {
+      .sections = {.data = &section, .size = 1},
+      .ties = {.data = ties, .size = 100},
+      .mixes = {.data = &mix, .size = 1},
+      .crew = {.max_layer_depth = 500, .pump_rate = 10000},
+  };
+
+  int64_t truck = 5;
+  pour_Supply supply = {
+      .temperature = 20,
+      .trucks = {.data = &truck, .size = 1},
+      .truck_volume = pour_from_liters(8000),
+      .step = pour_from_liters(250),
+      .drive = 600,
+      .return_trip = 900,
+      .closes_at = 1000 * hour,
+  };
+
+  TimedOrder timed = timed_order(job, supply);
+  assert(timed.seconds < 1);
+  assert(pour_Order_ending(&timed.order).kind == pour_OrderEnding_complete);
+  assert(pour_Order_loads(&timed.order).size == 100);
+  pour_drop_Order(&timed.order);
 }
 
 static bool is_load(pour_Load load, int liters, int mixed_at) {
@@ -174,6 +218,7 @@ static void more_points_on_the_same_curve_change_no_load_and_add_little_time(voi
 }
 
 int main(void) {
+  an_order_of_a_hundred_loads_takes_under_a_second();
   more_points_on_the_same_curve_change_no_load_and_add_little_time();
   an_order_with_a_loggers_curve_takes_under_ten_seconds();
 }

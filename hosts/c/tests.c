@@ -5,7 +5,6 @@
 #undef NDEBUG
 #include <assert.h>
 #include <string.h>
-#include <time.h>
 
 enum { hour = 3600 };
 static const int64_t cubic_meter = 1000000000;
@@ -56,6 +55,13 @@ static pour_Plan plan_of(const pour_Job *job) {
   pour_PlanOrProblem result = pour_Plan_new(job);
   assert(result.kind == pour_PlanOrProblem_ok);
   return result.ok;
+}
+
+static bool is_described_as(pour_Problem problem, const char *words) {
+  pour_Text why = pour_describe(&problem);
+  bool is_same = why.size == strlen(words) && memcmp(why.data, words, why.size) == 0;
+  pour_drop_Text(&why);
+  return is_same;
 }
 
 static void a_plan_has_its_layers_pauses_seams_and_leftovers(void) {
@@ -144,10 +150,7 @@ static void a_bad_job_is_refused_with_a_reason(void) {
   assert(result.kind == pour_PlanOrProblem_failed);
   assert(result.failed.kind == pour_Problem_gap_in_ties && result.failed.gap_in_ties == 1000);
 
-  const char *expected = "no tie holds the form just above 1000 mm";
-  pour_Text why = pour_describe(&result.failed);
-  assert(why.size == strlen(expected) && memcmp(why.data, expected, why.size) == 0);
-  pour_drop_Text(&why);
+  assert(is_described_as(result.failed, "no tie holds the form just above 1000 mm"));
 }
 
 static void a_number_out_of_range_stops_just_the_call(void) {
@@ -264,10 +267,7 @@ static void a_bad_supply_is_refused_with_a_reason_or_stops_the_call(void) {
   assert(result.kind == pour_OrderOrProblem_failed);
   assert(result.failed.kind == pour_Problem_truck_too_large);
 
-  const char *expected = "a truck holds more than 1000 steps";
-  pour_Text why = pour_describe(&result.failed);
-  assert(why.size == strlen(expected) && memcmp(why.data, expected, why.size) == 0);
-  pour_drop_Text(&why);
+  assert(is_described_as(result.failed, "a truck holds more than 1000 steps"));
 
   supply.step = 0;
   assert(pour_TRY(NULL, pour_Order_new(&job, &supply)) != pour_RETURNED);
@@ -292,36 +292,6 @@ static void a_changeover_out_of_range_stops_a_plan_or_an_order(void) {
   pour_drop_Plan(&plan);
 }
 
-// The ties only allow four steps at a time, so each load is found after 28 larger sizes have failed.
-static void an_order_of_a_hundred_loads_takes_under_a_second(void) {
-  static pour_Tie ties[100];
-  for (int row = 0; row < 100; row++) {
-    ties[row] =
-        (pour_Tie){.bottom = row * 1000, .top = (row + 1) * 1000, .width = 1000, .capacity = 15000};
-  }
-
-  pour_Section section = {.top = 100000, .length = 4000, .thickness = 250};
-  pour_Mix brief = mix;
-  brief.workable_for = 5400;
-  pour_Job job = {
-      .sections = {.data = &section, .size = 1},
-      .ties = {.data = ties, .size = 100},
-      .mixes = {.data = &brief, .size = 1},
-      .crew = {.max_layer_depth = 500, .pump_rate = 10000},
-  };
-
-  pour_Supply supply = small_supply();
-  supply.truck_volume = 32 * supply.step;
-  supply.closes_at = 1000 * hour;
-
-  clock_t start = clock();
-  pour_OrderOrProblem order = pour_Order_new(&job, &supply);
-  assert(clock() - start < CLOCKS_PER_SEC);
-  assert(pour_Order_ending(&order.ok).kind == pour_OrderEnding_complete);
-  assert(pour_Order_loads(&order.ok).size == 100);
-  pour_drop_Order(&order.ok);
-}
-
 int main(void) {
   a_plan_has_its_layers_pauses_seams_and_leftovers();
   a_plan_is_unaffected_by_later_changes_to_its_job();
@@ -335,5 +305,4 @@ int main(void) {
   an_order_follows_the_jobs_deliveries_and_its_plan_outlives_it();
   a_bad_supply_is_refused_with_a_reason_or_stops_the_call();
   a_changeover_out_of_range_stops_a_plan_or_an_order();
-  an_order_of_a_hundred_loads_takes_under_a_second();
 }
