@@ -1,33 +1,13 @@
-import ./src/form { Section }
-import ./src/job { Crew, Delivery, Tie }
-import ./src/mix { Mix, StiffeningPoint, WarmthPoint }
-import ./src/samples { hour, plain_job, truckload }
-import ./src/units { liter }
+import ./src/job { Delivery }
+import ./src/mix { StiffeningPoint }
+import ./src/samples { hour, low_job, plain_job, plain_supply, truckload }
 
 expect Plan(Job { ..plain_job(0, []), ties: [] }) fails :gap_in_ties(0)
 
-test "a plan says how it ends, and how much room is left" {
-  full = Plan(plain_job(90_000, [truckload(1, 5000, 0)]))
-  expect full.ending() == :full and full.unfilled() == 0
-
-  short = Plan(plain_job(90_000, [truckload(1, 3999, 0)]))
-  expect short.ending() == :out_of_concrete and short.unfilled() == liter
-
-  halted = Plan(plain_job(12_500, [truckload(1, 4000, 0)]))
-  expect halted.ending() == :halted(0) and halted.unfilled() == 2000 * liter
-}
-
-test "a halt stands until a later truck places a layer" {
-  first = truckload(1, 4000, 0)
-  expect Plan(plain_job(12_500, [first, truckload(2, 1000, -hour)])).ending() == :halted(0)
-  expect Plan(plain_job(12_500, [first, truckload(2, 1000, 9 * hour)])).ending() == :sent_back(0)
-}
-
-test "a pause that leaves the rest of a truckload too old isn't a halt" {
-  delivery = truckload(1, 3000, 0, arrives_at: 2 * hour)
-  plan = Plan(plain_job(30_000, [delivery]))
-  expect plan.pauses().size == 1 and plan.ending() == :out_of_concrete
-  expect plan.leftovers() == [Leftover { volume: 1000 * liter, reason: :too_old }]
+test "a bad job is refused before a bad supply" {
+  no_trucks = Supply { ..plain_supply, trucks: [] }
+  expect Order(low_job(50_000), no_trucks) fails :no_trucks
+  expect Order(Job { ..low_job(50_000), ties: [] }, no_trucks) fails :gap_in_ties(0)
 }
 
 test "the smallest layer takes a second to pump, even if it adds no height" {

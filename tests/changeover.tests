@@ -1,22 +1,18 @@
-// The time that it takes to change trucks, in plans that are worked out by hand.
+// The time that it takes to change trucks, in plans and then in orders.
 
-import ../pour { Plan }
-import ../src/job { Delivery, Job }
+import ../pour { Order, Plan }
+import ../src/job { Job }
 import ../src/layer { Seam }
-import ../src/samples { low_job, plain_job, truckload }
+import ../src/samples { low_job, plain_job, plain_supply, truckload }
 import ../src/schedule { Leftover, Pause }
+import ../src/supply { Supply }
 import ../src/units { liter }
+import ./answers { is_uneventful, listed, starts }
 
 // Two trucks arrive together, each with one layer, which takes 6 minutes to pump.
 fn two_load_job(capacity: Int = 50_000, changeover: Int = 300) -> Job {
   loads = [truckload(7, 1000, 0, arrives_at: 600), truckload(8, 1000, 0, arrives_at: 600)]
   low_job(capacity, loads, changeover: changeover)
-}
-
-fn starts(plan: Plan) -> List<Int> { plan.layers().map(each => each.starts_at) }
-
-fn is_uneventful(plan: Plan) -> Bool {
-  plan.ending() == :full and plan.pauses().is_empty() and plan.seams().is_empty()
 }
 
 test "the next truck starts after the changeover, and the layer below stiffens meanwhile" {
@@ -108,14 +104,31 @@ test "a load that can't outlast the changeover goes back as too old, and no tie 
   expect plan.ending() == :sent_back(1) and plan.pauses().is_empty()
 }
 
-test "a late truck wastes a load that's waiting on site, unless it's moved down the list" {
-  var job = two_load_job()
-  job.deliveries[0] = truckload(7, 1000, 5000, arrives_at: 5600)
+test "a load is mixed to arrive as the changeover ends, however long that is" {
+  changeover = each(1, 300, 20_000)
+  order = Order(low_job(50_000, changeover: changeover), plain_supply)
+  truck = if changeover < 1500 { 8 } else { 7 }
+  expect listed(order) == [(1000, 7, 0, :plant), (1000, truck, 360 + changeover, :pump)]
+  expect order.plan().layers().map(each => each.starts_at) == [600, 960 + changeover]
+  expect order.ending() == :complete and order.plan().pauses().is_empty()
+}
 
-  plan = Plan(job)
-  expect plan.leftovers()[1] == Leftover { volume: 1000 * liter, reason: :too_old }
-  expect plan.ending() == :sent_back(1)
+test "a tie only holds a load back if it needs longer than the changeover" {
+  expect listed(Order(low_job(30_000, changeover: 719), plain_supply))[1]
+    == (1000, 8, 1080, :tie(0))
+  expect listed(Order(low_job(30_000, changeover: 720), plain_supply))[1] == (1000, 8, 1080, :pump)
+}
 
-  job.deliveries.swap(0, 1)
-  expect starts(Plan(job)) == [600, 5600] and is_uneventful(Plan(job))
+test "a truck drives back during the changeover, and needs one before its own next load" {
+  supply = Supply { ..plain_supply, trucks: [7] }
+  expect listed(Order(low_job(50_000, changeover: 1499), supply))[1] == (1000, 7, 1860, :truck)
+  expect listed(Order(low_job(50_000, changeover: 1501), supply))[1] == (1000, 7, 1861, :pump)
+}
+
+test "an order is closed if the changeover holds a load up past closing time" {
+  job = low_job(50_000, changeover: 300)
+  expect Order(job, Supply { ..plain_supply, closes_at: 660 }).ending() == :complete
+
+  order = Order(job, Supply { ..plain_supply, closes_at: 659 })
+  expect listed(order) == [(1000, 7, 0, :plant)] and order.ending() == :closed
 }

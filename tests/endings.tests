@@ -1,10 +1,34 @@
-// A plan only says that the concrete ran out if too little was ordered.
+// How a plan ends. It only says that the concrete ran out if too little was ordered.
 
 import ../pour { Plan }
 import ../src/job { Delivery }
-import ../src/samples { low_job, truckload }
+import ../src/samples { hour, low_job, plain_job, truckload }
 import ../src/schedule { Leftover, Pause }
 import ../src/units { liter }
+
+test "a plan says how it ends, and how much room is left" {
+  full = Plan(plain_job(90_000, [truckload(1, 5000, 0)]))
+  expect full.ending() == :full and full.unfilled() == 0
+
+  short = Plan(plain_job(90_000, [truckload(1, 3999, 0)]))
+  expect short.ending() == :out_of_concrete and short.unfilled() == liter
+
+  halted = Plan(plain_job(12_500, [truckload(1, 4000, 0)]))
+  expect halted.ending() == :halted(0) and halted.unfilled() == 2000 * liter
+}
+
+test "a halt stands until a later truck places a layer" {
+  first = truckload(1, 4000, 0)
+  expect Plan(plain_job(12_500, [first, truckload(2, 1000, -hour)])).ending() == :halted(0)
+  expect Plan(plain_job(12_500, [first, truckload(2, 1000, 9 * hour)])).ending() == :sent_back(0)
+}
+
+test "a pause that leaves the rest of a truckload too old isn't a halt" {
+  delivery = truckload(1, 3000, 0, arrives_at: 2 * hour)
+  plan = Plan(plain_job(30_000, [delivery]))
+  expect plan.pauses().size == 1 and plan.ending() == :out_of_concrete
+  expect plan.leftovers() == [Leftover { volume: 1000 * liter, reason: :too_old }]
+}
 
 test "just enough is ordered, and a load arrives too old" {
   trucks = [truckload(7, 1000, 0), truckload(9, 1000, 0, arrives_at: 6000)]

@@ -7,8 +7,7 @@ import ../src/mix { Mix }
 import ../src/samples { low_job, truckload }
 import ../src/schedule { Leftover }
 import ../src/units { liter }
-
-fn peak_loads(plan: Plan) -> List<Int> { plan.peaks().map(peak => Int(peak.load)) }
+import ./answers { peak_loads }
 
 test "the pour halts, and doesn't wait for the layer below to set" {
   plan = Plan(low_job(30_000, [truckload(1, 1000, 0), truckload(2, 1000, 12_000)], reach: 150))
