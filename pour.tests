@@ -38,6 +38,23 @@ test "even the quickest mix pushes like a liquid until it has been pumped" {
   expect Plan(job).loads_at(361)[0] == 0
 }
 
+// A curve of up to 32 points is walked, and a longer one is searched by halves.
+test "a load follows a short curve and a long one alike" {
+  for (points, loads) in [
+    (32, [12_313, 12_125, 500, 500, 500]),
+    (33, [12_313, 12_125, 500, 313, 125]),
+  ] {
+    var job = low_job(50_000, [truckload(7, 1000, 0, arrives_at: 600)], changeover: 300)
+    job.mixes[0].stiffening = List.filled_by(points, at => StiffeningPoint {
+      age: 100 * (at + 1),
+      share: 1000 - 30 * (at + 1),
+    })
+
+    plan = Plan(job)
+    for at, time in [1010, 1060, 4160, 4210, 9000] { expect plan.loads_at(time)[0] == loads[at] }
+  }
+}
+
 test "a tie's peak needn't come with the last layer" {
   plan = Plan(plain_job(90_000, [truckload(1, 2000, 0), truckload(2, 1000, 5 * hour)]))
   expect plan.peaks() == [

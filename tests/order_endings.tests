@@ -1,11 +1,12 @@
 // Why an order falls short, and which tie it names.
 
 import ../pour { Order, Plan }
-import ../src/job { Job }
-import ../src/samples { low_job, plain_job, plain_supply, truckload }
+import ../src/job { Job, Tie }
+import ../src/samples { low_job, plain_job, plain_supply, truckload, two_truck_supply }
+import ../src/schedule { Pause }
 import ../src/supply { Supply, latest_closing }
 import ../src/units { liter }
-import ./answers { listed }
+import ./answers { listed, timetable }
 
 test "nothing is ordered if one step would be too old, whatever the ties and the closing time" {
   supply = Supply { ..plain_supply, drive: 5311, closes_at: each(0, 36_000) }
@@ -62,4 +63,30 @@ test "a delivery at the end of the clock leaves the plant closed, or the truck n
 
   job.deliveries[0].volume = 0
   expect Order(job, supply).ending() == :complete
+}
+
+test "a halted order's plan is out of concrete, and smaller trucks may fill its wall" {
+  job = low_job(10_000, reach: 150, changeover: 300)
+  order = Order(job, two_truck_supply)
+  expect timetable(order) == [(750, 0)] and order.ending() == :halted(0)
+  expect order.plan().ending() == :out_of_concrete and order.plan().unfilled() == 1250 * liter
+
+  smaller = Order(job, Supply { ..two_truck_supply, truck_volume: 500 * liter })
+  expect timetable(smaller) == [(500, 0), (250, 480), (500, 3090), (500, 4552), (250, 6381)]
+  expect smaller.ending() == :complete
+}
+
+test "an earlier delivery's pause has no say in why one step can't go in" {
+  var job = low_job(30_000, [truckload(7, 2000, 0, arrives_at: 600)], changeover: 300)
+  job.sections[0].top = 4000
+  job.ties[1].capacity = 90_000
+  job.ties.push(Tie { bottom: 2000, top: 4000, width: 1000, capacity: 15_000 })
+  expect Plan(job).pauses() == [Pause { before_layer: 1, from: 960, until: 1680, tie: 0 }]
+
+  supply = Supply { ..two_truck_supply, step: 2000 * liter, truck_volume: 2000 * liter }
+  halted = Order(job, Supply { ..supply, drive: 4680 })
+  expect halted.loads().is_empty() and halted.ending() == :halted(2)
+
+  too_old = Order(job, Supply { ..supply, drive: 4681 })
+  expect too_old.loads().is_empty() and too_old.ending() == :too_old
 }

@@ -67,3 +67,16 @@ test "an order avoids a seam even if it then falls short" {
   expect seam_heights(order).is_empty()
   expect order.ending() == :closed and order.plan().unfilled() == 250 * liter
 }
+
+test "an order that's resumed from its first loads gives the rest, wherever the clock starts" {
+  zero = each(0, 1_800_000_000, -100_000)
+  var job = slow_to_stiffen()
+  job.deliveries = [
+    truckload(7, 750, zero, arrives_at: zero + 600),
+    truckload(7, 500, zero + 12_078, arrives_at: zero + 12_678),
+  ]
+
+  order = Order(job, Supply { ..two_truck_supply, opens_at: zero, closes_at: zero + 36_000 })
+  expect listed(order) == [(500, 7, zero + 15_768, :tie(0)), (250, 7, zero + 21_150, :tie(1))]
+  expect is_seamless_and_complete(order)
+}

@@ -78,3 +78,15 @@ test "a delivery that brings any concrete keeps the plant and its truck, even if
   expect order.plan().leftovers()[1] == Leftover { volume: 1, reason: :too_old }
   expect listed(order) == [(1000, 7, 20_120, :plant)]
 }
+
+test "an order can finish a wall whose own deliveries halt" {
+  trucks = [truckload(7, 1000, 0, arrives_at: 600), truckload(8, 1000, 120, arrives_at: 720)]
+  job = low_job(30_000, trucks, reach: 150, changeover: 300)
+  expect Plan(job).ending() == :halted(0)
+
+  order = Order(job, two_truck_supply)
+  expect listed(order) == [(500, 7, 1860, :truck), (500, 8, 2760, :tie(0))]
+  expect order.ending() == :complete and order.plan().ending() == :full
+  expect order.plan().leftovers()[1]
+    == Leftover { volume: 1000 * liter, reason: :would_overload(0) }
+}

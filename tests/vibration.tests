@@ -41,3 +41,14 @@ test "a vibrator with no reach stays in the new layer" {
   expect plan.pauses().is_empty() and plan.seams().is_empty()
   expect plan.ending() == :full and peak_loads(plan) == [12_500, 12_500]
 }
+
+test "a second day's pour halts on the old concrete, if the vibrator reaches it" {
+  trucks = [truckload(7, 1000, 0, arrives_at: 600), truckload(8, 1000, 86_400, arrives_at: 87_000)]
+  halted = Plan(low_job(30_000, trucks, reach: 1, changeover: 300))
+  expect halted.leftovers()[1] == Leftover { volume: 1000 * liter, reason: :would_overload(0) }
+  expect halted.ending() == :halted(0)
+
+  full = Plan(low_job(30_000, trucks, reach: 0, changeover: 300))
+  expect full.ending() == :full and peak_loads(full) == [12_500, 12_500]
+  expect full.seams().map(seam => seam.height) == [1000]
+}
