@@ -172,7 +172,7 @@ export fn Plan.loads_at(self, time: Time) -> List<Newtons> {
   claim never panics
   claim terminates
   claim result.size == job.ties.size
-  claim every at, tie in job.ties { result[at] == rules.load_at(job, @layers(), tie, time) }
+  claim every at, tie in job.ties { result[at] == rules.tie_load_at(job, @layers(), tie, time) }
 
   // No tie is ever overloaded.
   claim every at, tie in job.ties { result[at] <= tie.capacity }

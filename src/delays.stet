@@ -22,7 +22,7 @@ pub spec fn ready_at(job: Job, below: [Layer], delivery: Int) -> Int {
 
 // It's its truck's next layer, started at some time when the crew is ready. It may still be too
 // old, or overload a tie.
-pub spec fn could_follow(job: Job, below: [Layer], own: Layer) -> Bool {
+pub spec fn is_next_layer(job: Job, below: [Layer], own: Layer) -> Bool {
   opaque
 
   rules.keeps_its_truck(job, own)
@@ -45,7 +45,7 @@ pub spec fn holds_up(job: Job, below: [Layer], delivery: Int, tie: Int, until: I
   opaque
 
   every trial: Layer {
-    if trial.delivery == delivery and could_follow(job, below, trial) and trial.starts_at < until {
+    if trial.delivery == delivery and is_next_layer(job, below, trial) and trial.starts_at < until {
       overloads(job, below, trial, tie)
     }
   }
@@ -71,16 +71,18 @@ pub spec fn had_to_leave(job: Job, below: [Layer], delivery: Int, reason: Depart
   source = job.deliveries.get(delivery) else return false
   if rules.placed_from(delivery, below) == source.volume { return reason is :emptied }
   if rules.room_left(job, below) == 0 { return reason is :form_full }
-  if not any trial: Layer { is_timely(job, below, delivery, trial) } { return reason is :too_old }
+  if not any trial: Layer { is_workable_layer(job, below, delivery, trial) } {
+    return reason is :too_old
+  }
 
   reason is :would_overload(tie) and every trial: Layer {
-    if is_timely(job, below, delivery, trial) { overloads(job, below, trial, tie) }
+    if is_workable_layer(job, below, delivery, trial) { overloads(job, below, trial, tie) }
   }
 }
 
 // It's the delivery's next layer, at a time when it can still be finished.
-pub spec fn is_timely(job: Job, below: [Layer], delivery: Int, own: Layer) -> Bool {
-  own.delivery == delivery and could_follow(job, below, own) and rules.is_placed_in_time(job, own)
+pub spec fn is_workable_layer(job: Job, below: [Layer], delivery: Int, own: Layer) -> Bool {
+  own.delivery == delivery and is_next_layer(job, below, own) and rules.is_placed_in_time(job, own)
 }
 
 // It lies where the first layer of one more truckload would, and is of the same mix.

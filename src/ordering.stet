@@ -3,8 +3,8 @@
 import ./delays { can_start }
 import ./dispatch { Constraint, Slot, first_slot, is_ready, truck_for }
 import ./job { Delivery, Job }
-import ./promises { can_be_sent, goes_in, is_back, is_on_sale }
-import ./schedule { Schedule, followed_by, starts_on_arrival, stays_ordinary }
+import ./promises { can_be_sent, is_poured_as_ordered, is_back, is_on_sale }
+import ./schedule { Schedule, followed_by, starts_on_arrival, still_matches_replay }
 import ./supply { PlantTime, Supply, latest_closing }
 import ./units { Volume }
 import ./validity { is_valid_delivery, is_valid_supply }
@@ -36,7 +36,7 @@ spec fn is_size(planned: Schedule, given: Supply, volume: Int) -> Bool {
 
 // The load can be sent, if the plant is still open. It can start on arrival, and would be pumped in
 // time if it never had to pause.
-spec fn is_timed(planned: Schedule, given: Supply, load: Delivery) -> Bool {
+spec fn is_candidate(planned: Schedule, given: Supply, load: Delivery) -> Bool {
   job = planned.job
   planned.placed < planned.form_volume
     and is_on_sale(load, given)
@@ -54,17 +54,17 @@ spec fn with_load(planned: Schedule, load: Delivery) -> Schedule? {
 }
 
 // Added to `planned`, it all goes in or fills the form.
-spec fn is_taken(planned: Schedule, load: Delivery) -> Bool {
+spec fn would_go_in(planned: Schedule, load: Delivery) -> Bool {
   after = with_load(planned, load) else return false
   after.leftovers.last()?.reason is some(:emptied | :form_full)
 }
 
 // Added to `planned`, the load keeps the promises about it.
-spec fn can_follow(planned: Schedule, given: Supply, load: Delivery) -> Bool {
+spec fn keeps_promises(planned: Schedule, given: Supply, load: Delivery) -> Bool {
   after = with_load(planned, load) else return false
   after.placed > planned.placed
     and can_be_sent(after, given, planned.job.deliveries.size)
-    and goes_in(after, given, planned.job.deliveries.size)
+    and is_poured_as_ordered(after, given, planned.job.deliveries.size)
 }
 
 // The layer below has set by the time that it arrives.
@@ -77,7 +77,7 @@ pub spec fn has_loads(planned: Schedule, job: Job, given: Supply, loads: [Load])
   planned.job == Job { ..job, deliveries: planned.job.deliveries }
     and planned.job.deliveries == job.deliveries + loads.map(load => load.delivery)
     and every at in job.deliveries.size..planned.job.deliveries.size {
-      can_be_sent(planned, given, at) and goes_in(planned, given, at)
+      can_be_sent(planned, given, at) and is_poured_as_ordered(planned, given, at)
     }
 }
 
@@ -86,7 +86,7 @@ pub fn add_loads(edit planned: Schedule, given: Supply) -> List<Load> {
   proved require can_order(planned, given)
 
   claim planned.is_settled() and has_loads(planned, old planned.job, given, result)
-  claim if (old planned).is_ordinary() { planned.is_ordinary() }
+  claim if (old planned).matches_replay() { planned.matches_replay() }
 
   var loads = List<Load>()
   while planned.placed < planned.form_volume {
@@ -96,7 +96,7 @@ pub fn add_loads(edit planned: Schedule, given: Supply) -> List<Load> {
     load = next_load(edit planned, given, given.closes_at) else break
     spec before = planned
     _ = planned.add(load.delivery)
-    proof stays_ordinary(before, planned, load.delivery)
+    proof still_matches_replay(before, planned, load.delivery)
     loads.push(load)
   }
 
@@ -130,7 +130,7 @@ fn next_load(edit planned: Schedule, given: Supply, closes_at: PlantTime) -> Loa
 
   claim planned == old planned
   claim if result is some(load) and closes_at <= given.closes_at {
-    can_follow(planned, given, load.delivery)
+    keeps_promises(planned, given, load.delivery)
   }
 
   // If any size could be ordered, there's a load, and it only leaves a seam if that size would.
@@ -143,7 +143,7 @@ fn next_load(edit planned: Schedule, given: Supply, closes_at: PlantTime) -> Loa
           steps * given.step,
           closes_at,
         ) returns other
-        and is_taken(planned, other.delivery) {
+        and would_go_in(planned, other.delivery) {
       result is some(load)
         and if leaves_seam(planned, load.delivery) { leaves_seam(planned, other.delivery) }
     }
@@ -162,13 +162,13 @@ fn next_load(edit planned: Schedule, given: Supply, closes_at: PlantTime) -> Loa
   for steps in reverse 1..most + 1 {
     invariant planned == old planned
     invariant if largest is some(load) and closes_at <= given.closes_at {
-      can_follow(planned, given, load.delivery)
+      keeps_promises(planned, given, load.delivery)
     }
 
     // Each larger size leaves a seam, if it can be ordered at all.
     invariant every larger in steps..most + 1 {
       if time_load(planned, given, slot, larger * given.step, closes_at) returns other
-          and is_taken(planned, other.delivery) {
+          and would_go_in(planned, other.delivery) {
         largest is not none and leaves_seam(planned, other.delivery)
       }
     }
@@ -201,18 +201,19 @@ fn time_load(
   claim terminates
   claim never (fails :complete)
   claim if succeeds {
-    is_timed(planned, given, result.delivery) and slot.time <= result.delivery.mixed_at <= closes_at
+    is_candidate(planned, given, result.delivery)
+      and slot.time <= result.delivery.mixed_at <= closes_at
   }
 
   if not planned.can_pump_within(volume, given.seconds_on_site(planned.job.mixes)) { fail :too_old }
   if slot.time > closes_at { fail :closed }
 
-  soonest = load_in(planned, given, slot, volume)
+  soonest = truckload_for(planned, given, slot, volume)
   match planned.first_wait(soonest.delivery, closes_at + given.drive) {
     :no_wait => soonest
     :pause(wait) => {
       later = Slot { time: wait.until - given.drive, held_by: :tie(wait.tie) }
-      load_in(planned, given, later, volume)
+      truckload_for(planned, given, later, volume)
     }
     :too_long(tie) => fail :halted(tie)
   }
@@ -220,12 +221,14 @@ fn time_load(
 
 // Returns the tie that keeps a load from all going in or filling the form, if there's one.
 fn tie_that_stops(edit planned: Schedule, given: Supply, load: Delivery) -> Size? {
-  proved require can_order(planned, given) and is_timed(planned, given, load)
+  proved require can_order(planned, given) and is_candidate(planned, given, load)
 
   claim never panics
   claim planned == old planned
-  claim (result is none) == is_taken(planned, load)
-  claim if result is none and load.mixed_at <= given.closes_at { can_follow(planned, given, load) }
+  claim (result is none) == would_go_in(planned, load)
+  claim if result is none and load.mixed_at <= given.closes_at {
+    keeps_promises(planned, given, load)
+  }
 
   prove load.arrives_at + planned.time_to_pump(load.volume) <= planned.job.workable_until(load)
   outcome = planned.try_out(load)
@@ -244,7 +247,7 @@ fn tie_that_stops(edit planned: Schedule, given: Supply, load: Delivery) -> Size
   }
 }
 
-fn load_in(planned: Schedule, given: Supply, slot: Slot, volume: Volume) -> Load {
+fn truckload_for(planned: Schedule, given: Supply, slot: Slot, volume: Volume) -> Load {
   delivery = Delivery {
     truck: truck_for(planned, given, slot.time) else panic("no truck is back"),
     mix: given.mix,

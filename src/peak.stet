@@ -6,7 +6,7 @@ import ./job { Job, Tie }
 import ./layer { Layer }
 import ./physics
 import ./pressure { tie_loads }
-import ./rules { load_at }
+import ./rules { tie_load_at }
 import ./schedule { Schedule }
 import ./units { Newtons, Time }
 
@@ -18,12 +18,12 @@ pub data Peak { load: Newtons, layer: Size? }
 pub spec fn is_peak(peak: Peak, job: Job, layers: [Layer], tie: Tie) -> Bool {
   opaque
 
-  if any time: Time { load_at(job, layers, tie, time) > peak.load } { return false }
+  if any time: Time { tie_load_at(job, layers, tie, time) > peak.load } { return false }
 
   at = peak.layer else return peak.load == 0
   own = layers.get(at) else return false
-  load_at(job, layers, tie, own.starts_at) == peak.load and peak.load > 0 and every time: Time {
-    time >= own.starts_at or load_at(job, layers, tie, time) < peak.load
+  tie_load_at(job, layers, tie, own.starts_at) == peak.load and peak.load > 0 and every time: Time {
+    time >= own.starts_at or tie_load_at(job, layers, tie, time) < peak.load
   }
 }
 

@@ -51,7 +51,7 @@ pub fn tie_loads(ties: [Tie], mixes: [Mix], layers: [Layer], time: Time) -> List
     same_load(tie, bands, mixes, layers, 0, time)
   }
 
-  ties.map(tie => load_on(tie, bands))
+  ties.map(tie => tie_load(tie, bands))
 }
 
 // Returns the position of the first tie whose load at `time` is more than its capacity. It only
@@ -74,7 +74,7 @@ pub fn first_overloaded(ties: [Tie], mixes: [Mix], layers: [Layer], time: Time) 
     same_load(tie, bands, mixes, layers, lowest, time)
   }
 
-  ties.find_where(tie => load_on(tie, bands) > tie.capacity)
+  ties.find_where(tie => tie_load(tie, bands) > tie.capacity)
 }
 
 // Returns a band for each layer from the one at `lowest` up.
@@ -146,7 +146,7 @@ fn last_vibrations(layers: [Layer], lowest: Size) -> List<Time> {
   times
 }
 
-fn load_on(tie: Tie, bands: [Band]) -> Newtons {
+fn tie_load(tie: Tie, bands: [Band]) -> Newtons {
   proved require are_stacked(bands)
 
   claim result == total_on(tie, bands)

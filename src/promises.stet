@@ -50,7 +50,7 @@ pub spec fn can_be_sent(planned: Schedule, given: Supply, at: Int) -> Bool {
 
 // The delivery at this position starts on arrival, and all goes in, except under a step once the
 // form is full.
-pub spec fn goes_in(planned: Schedule, given: Supply, at: Int) -> Bool {
+pub spec fn is_poured_as_ordered(planned: Schedule, given: Supply, at: Int) -> Bool {
   load = planned.job.deliveries.get(at) else return false
   left = planned.leftovers.get(at)?.volume else return false
   (any each in planned.layers { each.delivery == at and each.starts_at == load.arrives_at })

@@ -71,7 +71,7 @@ pub proof fn start_in_order(layers: [Layer], time: Int) {
 }
 
 // A tie's load at any second of a pour.
-pub spec fn load_at(job: Job, layers: [Layer], tie: Tie, time: Int) -> Int {
+pub spec fn tie_load_at(job: Job, layers: [Layer], tie: Tie, time: Int) -> Int {
   physics.load(tie, job.mixes, layers[..started_by(layers, time)], time)
 }
 

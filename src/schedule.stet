@@ -2,7 +2,7 @@
 
 part proofs/schedule
 
-import ./delays { could_follow, had_to_leave, is_timely, ready_at }
+import ./delays { is_next_layer, had_to_leave, is_workable_layer, ready_at }
 import ./form { room_below, room_grows }
 import ./job { Delivery, DeliveryTime, Job, LitersPerHour }
 import ./layer { Layer, is_stacked, lowest_reached, surface }
@@ -70,7 +70,7 @@ pub type Schedule {
   claim every each in @layers { rules.suits_the_crew(@job, each) }
 
   // Each is the layer that an even split gives, which is the one that a pause is judged by.
-  claim every at, each in @layers { could_follow(@job, @layers[..at], each) }
+  claim every at, each in @layers { is_next_layer(@job, @layers[..at], each) }
 
   // No layer is placed too early or too late.
   claim every each in @layers { rules.is_placed_in_time(@job, each) }
@@ -95,7 +95,7 @@ pub fn Schedule.new(job: Job) -> Schedule {
   proved require is_valid(job)
 
   claim result.job == job and result.leftovers.size == job.deliveries.size and result.is_settled()
-  claim result.is_ordinary()
+  claim result.matches_replay()
 
   form_volume = Int(form.volume_below(job.sections, form.height(job.sections)))
   var schedule = Schedule { job: Job { ..job, deliveries: [] }, form_volume }
@@ -104,7 +104,7 @@ pub fn Schedule.new(job: Job) -> Schedule {
     invariant schedule.is_settled()
       and schedule.job == Job { ..job, deliveries: schedule.job.deliveries }
     invariant schedule.job.deliveries == job.deliveries[..at]
-    invariant schedule.is_ordinary()
+    invariant schedule.matches_replay()
 
     _ = schedule.add(delivery)
   }
@@ -119,7 +119,7 @@ pub spec fn Schedule.is_settled(self) -> Bool {
 }
 
 // It's what comes of adding its job's deliveries to an empty form. Each job has just one of these.
-pub spec fn Schedule.is_ordinary(self) -> Bool {
+pub spec fn Schedule.matches_replay(self) -> Bool {
   replayed(
     Schedule { job: Job { ..@job, deliveries: [] }, form_volume: @form_volume },
     @job.deliveries,
@@ -202,7 +202,7 @@ fn Schedule.expect_delivery(edit self, source: Delivery) -> Size {
   prove every at, each in @layers {
     rules.sets_by_its_curves(@job, each)
       and rules.is_placed_in_time(@job, each)
-      and could_follow(@job, @layers[..at], each)
+      and is_next_layer(@job, @layers[..at], each)
   } by {
     delays.layer_ignores_later(shorter, @job, @layers[..at], each)
   }
@@ -389,7 +389,7 @@ spec fn Schedule.can_take(self, portion: Portion) -> Bool {
 }
 
 // Started at `time`, it would end before the clock runs out.
-spec fn Schedule.can_time(self, portion: Portion, time: Time) -> Bool {
+spec fn Schedule.ends_within_clock(self, portion: Portion, time: Time) -> Bool {
   time + rules.pumping_time(portion.volume, @job.crew.pump_rate) <= 1_000_000_000_000
 }
 
@@ -423,7 +423,7 @@ fn Schedule.place(edit self, portion: Portion) -> Departure? {
   if last_chance < ready { return :too_old }
 
   soonest = @next_layer(portion, ready)
-  prove is_timely(@job, @layers, portion.delivery, soonest)
+  prove is_workable_layer(@job, @layers, portion.delivery, soonest)
   pause: Pause? = match wait_for(@job, @layers, soonest, last_chance) {
     :no_wait => none
     :pause(needed) => {
@@ -438,7 +438,7 @@ fn Schedule.place(edit self, portion: Portion) -> Departure? {
 
   added = @next_layer(portion, pause?.until else ready)
   prove added == waiting.put_off(soonest, added.starts_at)
-  prove is_timely(@job, @layers, portion.delivery, added)
+  prove is_workable_layer(@job, @layers, portion.delivery, added)
   if pause is some(needed) { @pauses.push(needed) }
   @layers.push(added)
   @placed += portion.volume
@@ -450,7 +450,7 @@ fn Schedule.last_chance(self, portion: Portion) -> Int {
   proved require @can_take(portion)
 
   claim every trial: Layer {
-    if trial.delivery == portion.delivery and could_follow(@job, @layers, trial) {
+    if trial.delivery == portion.delivery and is_next_layer(@job, @layers, trial) {
       rules.is_placed_in_time(@job, trial) == (trial.starts_at <= result)
     }
   } by {
@@ -462,14 +462,14 @@ fn Schedule.last_chance(self, portion: Portion) -> Int {
 }
 
 fn Schedule.next_layer(self, portion: Portion, starts_at: Time) -> Layer {
-  proved require @can_take(portion) and @can_time(portion, starts_at)
+  proved require @can_take(portion) and @ends_within_clock(portion, starts_at)
 
   claim result.bottom <= result.top
   claim rules.sets_by_its_curves(@job, result)
   claim rules.suits_the_crew(@job, result)
 
   claim if starts_at >= ready_at(@job, @layers, portion.delivery) {
-    could_follow(@job, @layers, result)
+    is_next_layer(@job, @layers, result)
   }
 
   @layer_from(@job.deliveries[portion.delivery], portion, starts_at)
@@ -478,7 +478,7 @@ fn Schedule.next_layer(self, portion: Portion, starts_at: Time) -> Layer {
 // The portion's delivery is `source`, which needn't be in the job yet.
 fn Schedule.layer_from(self, source: Delivery, portion: Portion, starts_at: Time) -> Layer {
   proved require is_valid_delivery(source, @job.mixes)
-  proved require @placed + portion.volume <= @form_volume and @can_time(portion, starts_at)
+  proved require @placed + portion.volume <= @form_volume and @ends_within_clock(portion, starts_at)
 
   pace = @job.pace_of(source)
 

@@ -129,7 +129,7 @@ pub fn put_off(own: Layer, time: Time) -> Layer {
 // A tie that the layer overloads at one time rules out every second before it too.
 pub proof fn rules_out_sooner(job: Job, below: [Layer], soonest: Layer, time: Time, tie: Int) {
   require is_valid(job), can_wait(below + [soonest], job.mixes, time)
-  require delays.could_follow(job, below, soonest),
+  require delays.is_next_layer(job, below, soonest),
     overloads(job, below, put_off(soonest, time), tie)
 
   claim delays.holds_up(job, below, soonest.delivery, tie, time + 1)

@@ -5,13 +5,13 @@ part of delays
 
 pub proof fn sooner_is_no_safer(job: Job, below: [Layer], late: Layer, tie: Int) {
   require is_valid(job), is_stacked(below + [late])
-  require could_follow(job, below, late), overloads(job, below, late, tie)
+  require is_next_layer(job, below, late), overloads(job, below, late, tie)
 
   claim holds_up(job, below, late.delivery, tie, late.starts_at + 1)
 
   prove every early: Layer {
     if early.delivery == late.delivery
-        and could_follow(job, below, early)
+        and is_next_layer(job, below, early)
         and early.starts_at <= late.starts_at {
       overloads(job, below, early, tie)
     }
@@ -33,7 +33,7 @@ pub proof fn layer_ignores_later(job: Job, longer: Job, below: [Layer], own: Lay
 
   claim rules.sets_by_its_curves(job, own) == rules.sets_by_its_curves(longer, own)
   claim rules.is_placed_in_time(job, own) == rules.is_placed_in_time(longer, own)
-  claim could_follow(job, below, own) == could_follow(longer, below, own)
+  claim is_next_layer(job, below, own) == is_next_layer(longer, below, own)
 }
 
 pub proof fn pause_ignores_later(job: Job, longer: Job, layers: [Layer], pause: Pause) {
@@ -55,6 +55,7 @@ pub proof fn leaving_ignores_later(
   claim had_to_leave(longer, below, delivery, reason)
 
   prove every trial: Layer {
-    is_timely(job, below, delivery, trial) == is_timely(longer, below, delivery, trial)
+    is_workable_layer(job, below, delivery, trial)
+      == is_workable_layer(longer, below, delivery, trial)
   }
 }

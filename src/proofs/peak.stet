@@ -23,7 +23,9 @@ proof fn peaks_come_at_starts(peak: Peak, planned: Schedule, tie: Tie) {
 
   claim is_peak(peak, planned.job, planned.layers, tie)
 
-  prove every time: Time { load_at(planned.job, planned.layers, tie, time) <= peak.load } by {
+  prove every time: Time {
+    tie_load_at(planned.job, planned.layers, tie, time) <= peak.load
+  } by {
     last_start_bounds_load(planned, tie, time)
   }
 
@@ -32,13 +34,13 @@ proof fn peaks_come_at_starts(peak: Peak, planned: Schedule, tie: Tie) {
     rules.start_in_order(planned.layers, start)
     prove rules.started_by(planned.layers, start) == first + 1
     prove every time: Time {
-      time >= start or load_at(planned.job, planned.layers, tie, time) < peak.load
+      time >= start or tie_load_at(planned.job, planned.layers, tie, time) < peak.load
     }
   }
 }
 
 proof fn last_start_bounds_load(planned: Schedule, tie: Tie, time: Time) {
-  claim load_at(planned.job, planned.layers, tie, time)
+  claim tie_load_at(planned.job, planned.layers, tie, time)
     <= start_load(planned, tie, rules.started_by(planned.layers, time) - 1)
 
   rules.start_in_order(planned.layers, time)

@@ -41,9 +41,9 @@ pub proof fn starts_on_arrival(planned: Schedule, at: Int) {
   claim own.starts_at == source.arrives_at
 
   prove rules.placed_from(own.delivery, below) == 0
-  prove could_follow(job, below, own) and own.starts_at >= source.arrives_at
+  prove is_next_layer(job, below, own) and own.starts_at >= source.arrives_at
   prompt = waiting.put_off(own, source.arrives_at)
-  prove could_follow(job, below, prompt)
+  prove is_next_layer(job, below, prompt)
   prove every safe: Layer {
     if delays.is_first_layer(job, below, source.mix, source.volume, safe)
         and safe.starts_at == source.arrives_at {
@@ -86,9 +86,9 @@ pub fn followed_by(planned: Schedule, source: Delivery) -> Schedule? {
   next
 }
 
-pub proof fn stays_ordinary(before: Schedule, after: Schedule, source: Delivery) {
+pub proof fn still_matches_replay(before: Schedule, after: Schedule, source: Delivery) {
   require before.is_settled(), is_valid_delivery(source, before.job.mixes)
   require followed_by(before, source) == after
 
-  claim if before.is_ordinary() { after.is_ordinary() }
+  claim if before.matches_replay() { after.matches_replay() }
 }
