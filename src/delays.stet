@@ -1,5 +1,5 @@
-// The terms in which it's claimed that the crew is never held up needlessly. They don't mention how
-// the planner searches, and speak of every layer that it could have chosen.
+// The terms in which it's claimed that no pause or halt is needless. They don't mention how the
+// planner searches, and speak of every layer that it could have chosen.
 
 part proofs/delays
 
@@ -83,25 +83,4 @@ pub spec fn had_to_leave(job: Job, below: [Layer], delivery: Int, reason: Depart
 // It's the delivery's next layer, at a time when it can still be finished.
 pub spec fn is_workable_layer(job: Job, below: [Layer], delivery: Int, own: Layer) -> Bool {
   own.delivery == delivery and is_next_layer(job, below, own) and rules.is_placed_in_time(job, own)
-}
-
-// It lies where the first layer of one more truckload would, and is of the same mix.
-pub spec fn is_first_layer(job: Job, below: [Layer], mix: Int, volume: Int, own: Layer) -> Bool {
-  placed = rules.total_volume(below)
-  fitting = min(volume, rules.room_left(job, below))
-  first = rules.even_part(job.sections, job.crew.max_layer_depth, placed, fitting)
-  own.mix == mix
-    and own.bottom == (below.last()?.top else 0)
-    and own.top == lowest_level_for(job.sections, placed + first)
-    and own.starts_at <= own.ends_at
-    and own.lowest_vibrated == lowest_reached(below, job.crew.vibrator_reach)
-}
-
-// That layer can start at `time` without overloading a tie.
-pub spec fn can_start(job: Job, below: [Layer], mix: Int, volume: Int, time: Int) -> Bool {
-  any own: Layer {
-    is_first_layer(job, below, mix, volume, own)
-      and own.starts_at == time
-      and rules.ties_hold(job, below + [own], time)
-  }
 }

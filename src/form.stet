@@ -1,5 +1,7 @@
 // The shape of the form, which turns heights into volumes and back.
 
+part proofs/form
+
 import ./units { Height, Length, Volume }
 
 // A box-shaped part of the form. Sections may be stacked or side by side, and fill to one level.
@@ -9,16 +11,6 @@ pub data Section { bottom: Height, top: Height, length: Length, thickness: Lengt
 // The volume that the form holds when it's filled to `level`.
 pub spec fn room_below(sections: [Section], level: Int) -> Int {
   sections.sum(each => each.length * each.thickness * max(0, min(level, each.top) - each.bottom))
-}
-
-pub proof fn room_grows(sections: [Section], low: Int, high: Int) {
-  claim if low <= high { room_below(sections, low) <= room_below(sections, high) }
-}
-
-pub proof fn has_room_at(sections: [Section], level: Int) {
-  require any section in sections { section.bottom <= level < section.top }
-
-  claim room_below(sections, level) < room_below(sections, level + 1)
 }
 
 pub fn height(sections: [Section]) -> Height {

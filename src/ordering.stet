@@ -1,13 +1,19 @@
 // Chooses the size and the mixing time of each load in an order.
 
-import ./delays { can_start }
+part proofs/ordering
+
+import ./delays { is_next_layer }
 import ./dispatch { Constraint, Slot, first_slot, is_ready, truck_for }
 import ./job { Delivery, Job }
-import ./promises { can_be_sent, is_poured_as_ordered, is_back, is_on_sale }
-import ./schedule { Schedule, followed_by, starts_on_arrival, still_matches_replay }
+import ./layer { Layer }
+import ./physics
+import ./promises { can_be_sent, can_start, is_poured_as_ordered, is_back, is_on_sale }
+import ./rules
+import ./schedule { Schedule, followed_by, still_matches_replay }
 import ./supply { PlantTime, Supply, latest_closing }
 import ./units { Volume }
 import ./validity { is_valid_delivery, is_valid_supply }
+import ./waiting
 
 // A truckload to order from the plant.
 pub data Load { delivery: Delivery, held_by: Constraint }

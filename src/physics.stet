@@ -1,6 +1,6 @@
 // Defines a tie's load, for claims to refer to. pressure.stet is proved to compute the same.
 
-part proofs/fading, proofs/waiting
+part proofs/physics
 
 import ./job { Tie }
 import ./layer { Layer, is_stacked }

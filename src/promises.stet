@@ -1,8 +1,10 @@
 // The terms in which the rules about ordered loads are claimed. They don't mention how the loads
 // are chosen.
 
-import ./job { Delivery }
-import ./layer { Layer }
+import ./form { lowest_level_for }
+import ./job { Delivery, Job }
+import ./layer { Layer, lowest_reached }
+import ./rules
 import ./schedule { Schedule }
 import ./supply { Supply }
 
@@ -37,6 +39,27 @@ pub spec fn is_on_sale(load: Delivery, given: Supply) -> Bool {
     and given.trucks.has(load.truck)
     and 0 < load.volume <= given.truck_volume
     and load.volume % given.step == 0
+}
+
+// It lies where the first layer of one more truckload would, and is of the same mix.
+pub spec fn is_first_layer(job: Job, below: [Layer], mix: Int, volume: Int, own: Layer) -> Bool {
+  placed = rules.total_volume(below)
+  fitting = min(volume, rules.room_left(job, below))
+  first = rules.even_part(job.sections, job.crew.max_layer_depth, placed, fitting)
+  own.mix == mix
+    and own.bottom == (below.last()?.top else 0)
+    and own.top == lowest_level_for(job.sections, placed + first)
+    and own.starts_at <= own.ends_at
+    and own.lowest_vibrated == lowest_reached(below, job.crew.vibrator_reach)
+}
+
+// That layer can start at `time` without overloading a tie.
+pub spec fn can_start(job: Job, below: [Layer], mix: Int, volume: Int, time: Int) -> Bool {
+  any own: Layer {
+    is_first_layer(job, below, mix, volume, own)
+      and own.starts_at == time
+      and rules.ties_hold(job, below + [own], time)
+  }
 }
 
 // The plant can supply the delivery at this position, and its truck is back for it.

@@ -1,4 +1,7 @@
-// The terms in which the rules of NOTES.md are claimed.
+// The terms in which the rules about a plan's layers, loads and volumes are claimed. Those for
+// pauses and halts are in delays.stet, and those for an order's loads are in promises.stet.
+
+part proofs/rules
 
 import ./form { Section, lowest_level_for, room_below }
 import ./job { Crew, Job, LitersPerHour, Tie }
@@ -61,13 +64,6 @@ pub spec fn follow_the_deliveries(layers: [Layer]) -> Bool {
 
 pub spec fn started_by(layers: [Layer], time: Int) -> Int {
   layers.count(each => each.starts_at <= time)
-}
-
-// The layers that have been started are the lowest ones.
-pub proof fn start_in_order(layers: [Layer], time: Int) {
-  require take_turns(layers), every each in layers { each.starts_at <= each.ends_at }
-
-  claim every at, each in layers { (each.starts_at <= time) == (at < started_by(layers, time)) }
 }
 
 // A tie's load at any second of a pour.

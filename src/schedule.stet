@@ -6,7 +6,7 @@ import ./delays { is_next_layer, had_to_leave, is_workable_layer, ready_at }
 import ./form { room_below, room_grows }
 import ./job { Delivery, DeliveryTime, Job, LitersPerHour }
 import ./layer { Layer, is_stacked, lowest_reached, surface }
-import ./physics
+import ./promises
 import ./rules
 import ./units { Length, Time, Volume, liter }
 import ./validity { is_valid, is_valid_delivery }
@@ -275,9 +275,9 @@ pub fn Schedule.first_wait(self, source: Delivery, latest: DeliveryTime) -> Wait
   proved require @time_to_pump(source.volume) <= 100_000_000_000
 
   claim match result {
-    :no_wait => delays.can_start(@job, @layers, source.mix, source.volume, source.arrives_at)
+    :no_wait => promises.can_start(@job, @layers, source.mix, source.volume, source.arrives_at)
     :pause(pause) => source.arrives_at < pause.until <= latest
-      and delays.can_start(@job, @layers, source.mix, source.volume, pause.until)
+      and promises.can_start(@job, @layers, source.mix, source.volume, pause.until)
     :too_long(_) => true
   }
 

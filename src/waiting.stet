@@ -1,5 +1,7 @@
 // Finds how long a layer has to wait for the ties.
 
+part proofs/waiting
+
 import ./delays { overloads }
 import ./job { Job, Tie }
 import ./layer { Layer, is_stacked }
@@ -124,29 +126,4 @@ fn first_safe_start(tie: Tie, mixes: [Mix], edit layers: List<Layer>, latest: Ti
 // Returns the same layer, started at another time.
 pub fn put_off(own: Layer, time: Time) -> Layer {
   Layer { ..own, starts_at: time, ends_at: time + own.ends_at - own.starts_at }
-}
-
-// A tie that the layer overloads at one time rules out every second before it too.
-pub proof fn rules_out_sooner(job: Job, below: [Layer], soonest: Layer, time: Time, tie: Int) {
-  require is_valid(job), can_wait(below + [soonest], job.mixes, time)
-  require delays.is_next_layer(job, below, soonest),
-    overloads(job, below, put_off(soonest, time), tie)
-
-  claim delays.holds_up(job, below, soonest.delivery, tie, time + 1)
-
-  delays.sooner_is_no_safer(job, below, put_off(soonest, time), tie)
-}
-
-proof fn stay_safe(ties: [Tie], mixes: [Mix], below: [Layer], early: Layer, late: Layer) {
-  require physics.is_put_off(early, late), is_stacked(below + [late])
-  require every each in mixes { never_softens(each.stiffening) }
-  require every tie in ties {
-    physics.load(tie, mixes, below + [early], early.starts_at) <= tie.capacity
-  }
-
-  claim every tie in ties {
-    physics.load(tie, mixes, below + [late], late.starts_at) <= tie.capacity
-  } by {
-    physics.waiting_helps(tie, mixes, below, early, late)
-  }
 }

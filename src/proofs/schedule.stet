@@ -23,50 +23,6 @@ pub proof fn emptied_into_form(planned: Schedule, count: Int) {
   if count > 0 { emptied_into_form(planned, count - 1) }
 }
 
-// A delivery's first layer starts on arrival, if the changeover is over and the ties allow it.
-pub proof fn starts_on_arrival(planned: Schedule, at: Int) {
-  require 0 <= at < planned.layers.size
-
-  spec job = planned.job
-  spec below = planned.layers[..at]
-  spec own = planned.layers[at]
-  spec source = job.deliveries[own.delivery]
-
-  require every each in below {
-    each.delivery < own.delivery and each.ends_at + job.crew.changeover <= source.arrives_at
-  }
-
-  require delays.can_start(job, below, source.mix, source.volume, source.arrives_at)
-
-  claim own.starts_at == source.arrives_at
-
-  prove rules.placed_from(own.delivery, below) == 0
-  prove is_next_layer(job, below, own) and own.starts_at >= source.arrives_at
-  prompt = waiting.put_off(own, source.arrives_at)
-  prove is_next_layer(job, below, prompt)
-  prove every safe: Layer {
-    if delays.is_first_layer(job, below, source.mix, source.volume, safe)
-        and safe.starts_at == source.arrives_at {
-      every tie in job.ties {
-        physics.load(tie, job.mixes, below + [prompt], source.arrives_at)
-          <= physics.load(tie, job.mixes, below + [safe], source.arrives_at)
-      }
-    }
-  } by {
-    prove every tie in job.ties {
-      physics.load(tie, job.mixes, below + [prompt], source.arrives_at)
-        <= physics.load(tie, job.mixes, below + [safe], source.arrives_at)
-    } by {
-      physics.waiting_helps(tie, job.mixes, below, safe, prompt)
-    }
-  }
-
-  prove every tie: Int {
-    not delays.holds_up(job, below, own.delivery, tie, own.starts_at)
-      or own.starts_at == source.arrives_at
-  }
-}
-
 spec fn replayed(empty: Schedule, deliveries: [Delivery]) -> Schedule? {
   last = deliveries.last() else return empty
   before = try replayed(empty, deliveries[..deliveries.size - 1])

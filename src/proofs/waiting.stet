@@ -1,43 +1,29 @@
-// Shows that starting a layer later never adds to a load.
+// Shows that a tie which a layer overloads rules out every earlier start, and that one which is
+// safe stays safe at a later start.
 
-part of physics
+part of waiting
 
-// They're the same concrete in the same place, but one starts later and is vibrated no deeper.
-pub spec fn is_put_off(early: Layer, late: Layer) -> Bool {
-  (early.mix, early.bottom, early.top) == (late.mix, late.bottom, late.top)
-    and early.starts_at <= late.starts_at
-    and early.starts_at <= early.ends_at
-    and early.lowest_vibrated <= late.lowest_vibrated
+// A tie that the layer overloads at one time rules out every second before it too.
+pub proof fn rules_out_sooner(job: Job, below: [Layer], soonest: Layer, time: Time, tie: Int) {
+  require is_valid(job), can_wait(below + [soonest], job.mixes, time)
+  require delays.is_next_layer(job, below, soonest),
+    overloads(job, below, put_off(soonest, time), tie)
+
+  claim delays.holds_up(job, below, soonest.delivery, tie, time + 1)
+
+  delays.sooner_is_no_safer(job, below, put_off(soonest, time), tie)
 }
 
-pub proof fn waiting_helps(tie: Tie, mixes: [Mix], below: [Layer], early: Layer, late: Layer) {
-  require is_put_off(early, late), is_stacked(below + [late])
+proof fn stay_safe(ties: [Tie], mixes: [Mix], below: [Layer], early: Layer, late: Layer) {
+  require physics.is_put_off(early, late), is_stacked(below + [late])
   require every each in mixes { never_softens(each.stiffening) }
-
-  claim load(tie, mixes, below + [late], late.starts_at)
-    <= load(tie, mixes, below + [early], early.starts_at)
-
-  (sooner, later) = (below + [early], below + [late])
-  prove every at in 0..later.size {
-    push(tie, mixes, later, at, late.starts_at) <= push(tie, mixes, sooner, at, early.starts_at)
-  } by {
-    waiting_stiffens(mixes, below, early, late, at)
-    same_push(tie, mixes, below, early, late, at)
-    never_pulls(tie, mixes, later, at)
+  require every tie in ties {
+    physics.load(tie, mixes, below + [early], early.starts_at) <= tie.capacity
   }
-}
 
-proof fn waiting_stiffens(mixes: [Mix], below: [Layer], early: Layer, late: Layer, at: Int) {
-  require is_put_off(early, late), every each in mixes { never_softens(each.stiffening) }
-
-  claim share_of(mixes, below + [late], at, late.starts_at)
-    <= share_of(mixes, below + [early], at, early.starts_at)
-}
-
-proof fn same_push(tie: Tie, mixes: [Mix], below: [Layer], early: Layer, late: Layer, at: Int) {
-  require is_put_off(early, late), 0 <= at <= below.size
-
-  claim liquid_push(tie, mixes, below + [late], at) == liquid_push(tie, mixes, below + [early], at)
-
-  prove weight(mixes, early) == weight(mixes, late)
+  claim every tie in ties {
+    physics.load(tie, mixes, below + [late], late.starts_at) <= tie.capacity
+  } by {
+    physics.waiting_helps(tie, mixes, below, early, late)
+  }
 }
