@@ -12,7 +12,7 @@ import ./rules
 import ./schedule { Schedule, followed_by, still_matches_replay }
 import ./supply { PlantTime, Supply, latest_closing }
 import ./units { Volume }
-import ./validity { is_valid_delivery, is_valid_supply }
+import ./validity { is_valid_supply }
 import ./waiting
 
 // A truckload to order from the plant.
@@ -53,21 +53,15 @@ spec fn is_candidate(planned: Schedule, given: Supply, load: Delivery) -> Bool {
     and planned.time_to_pump(load.volume) <= given.seconds_on_site(job.mixes)
 }
 
-// The schedule with one more delivery.
-spec fn with_load(planned: Schedule, load: Delivery) -> Schedule? {
-  if not planned.is_settled() or not is_valid_delivery(load, planned.job.mixes) { return none }
-  followed_by(planned, load)
-}
-
 // Added to `planned`, it all goes in or fills the form.
 spec fn would_go_in(planned: Schedule, load: Delivery) -> Bool {
-  after = with_load(planned, load) else return false
+  after = followed_by(planned, load) else return false
   after.leftovers.last()?.reason is some(:emptied | :form_full)
 }
 
 // Added to `planned`, the load keeps the promises about it.
 spec fn keeps_promises(planned: Schedule, given: Supply, load: Delivery) -> Bool {
-  after = with_load(planned, load) else return false
+  after = followed_by(planned, load) else return false
   after.placed > planned.placed
     and can_be_sent(after, given, planned.job.deliveries.size)
     and is_poured_as_ordered(after, given, planned.job.deliveries.size)

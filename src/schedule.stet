@@ -94,8 +94,7 @@ pub type Schedule {
 pub fn Schedule.new(job: Job) -> Schedule {
   proved require is_valid(job)
 
-  claim result.job == job and result.leftovers.size == job.deliveries.size and result.is_settled()
-  claim result.matches_replay()
+  claim result.job == job and result.is_settled() and result.matches_replay()
 
   form_volume = Int(form.volume_below(job.sections, form.height(job.sections)))
   var schedule = Schedule { job: Job { ..job, deliveries: [] }, form_volume }

@@ -23,18 +23,21 @@ pub proof fn emptied_into_form(planned: Schedule, count: Int) {
   if count > 0 { emptied_into_form(planned, count - 1) }
 }
 
+// What comes of adding each of the deliveries in turn.
 spec fn replayed(empty: Schedule, deliveries: [Delivery]) -> Schedule? {
   last = deliveries.last() else return empty
-  before = try replayed(empty, deliveries[..deliveries.size - 1])
-  if before.is_settled() and is_valid_delivery(last, before.job.mixes) {
-    followed_by(before, last)
-  } else {
-    none
-  }
+  followed_by(try replayed(empty, deliveries[..deliveries.size - 1]), last)
 }
 
-// A claim can't call `add` itself, since that edits its schedule.
-pub fn followed_by(planned: Schedule, source: Delivery) -> Schedule? {
+// The schedule with one more delivery, or none if that can't be added to it.
+pub spec fn followed_by(planned: Schedule, source: Delivery) -> Schedule? {
+  if not planned.is_settled() or not is_valid_delivery(source, planned.job.mixes) { return none }
+  add_to_copy(planned, source)
+}
+
+// A claim can't call `add` itself, since that edits its schedule. The result is optional for the
+// prover, which counts it as none if the call never returns, as when memory runs out.
+fn add_to_copy(planned: Schedule, source: Delivery) -> Schedule? {
   proved require planned.is_settled() and is_valid_delivery(source, planned.job.mixes)
 
   var next = copy planned
@@ -43,7 +46,6 @@ pub fn followed_by(planned: Schedule, source: Delivery) -> Schedule? {
 }
 
 pub proof fn still_matches_replay(before: Schedule, after: Schedule, source: Delivery) {
-  require before.is_settled(), is_valid_delivery(source, before.job.mixes)
   require followed_by(before, source) == after
 
   claim if before.matches_replay() { after.matches_replay() }
