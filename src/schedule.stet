@@ -3,12 +3,13 @@
 part proofs/schedule
 
 import ./delays { is_next_layer, had_to_leave, is_workable_layer, ready_at }
-import ./form { room_below, room_grows }
-import ./job { Delivery, DeliveryTime, Job, LitersPerHour }
+import ./form { room_below }
+import ./job { Delivery, DeliveryTime, Job }
 import ./layer { Layer, is_stacked, lowest_reached, surface }
 import ./promises
+import ./pumping { layer_volume, seconds_to_pump }
 import ./rules
-import ./units { Length, Time, Volume, liter }
+import ./units { Time, Volume }
 import ./validity { is_valid, is_valid_delivery }
 import ./waiting { Wait, wait_for }
 
@@ -32,7 +33,7 @@ pub data Pause { before_layer: Size, from: Time, until: Time, tie: Size }
 pub data Outcome { reason: Departure, last_pause: Pause? }
 
 // The part of a delivery that's to become the next layer.
-type Portion { delivery: Size, volume: Volume }
+pub type Portion { delivery: Size, volume: Volume }
 
 pub type Schedule {
   pub readonly job: Job,
@@ -280,8 +281,7 @@ pub fn Schedule.first_wait(self, source: Delivery, latest: DeliveryTime) -> Wait
     :too_long(_) => true
   }
 
-  volume = layer_volume(@job, @placed, min(source.volume, @form_volume - @placed))
-  first = @layer_from(source, Portion { delivery: @leftovers.size, volume }, source.arrives_at)
+  first = @next_layer(source, @next_portion(source.volume), source.arrives_at)
   wait_for(@job, @layers, first, latest)
 }
 
@@ -322,7 +322,7 @@ fn Schedule.unload(edit self, delivery: Size) -> Leftover {
 
     if @placed == @form_volume { return Leftover { volume: left, reason: :form_full } }
 
-    portion = @next_portion(delivery, left)
+    portion = @next_portion(left)
     if @place(portion) is some(reason) { return Leftover { volume: left, reason } }
     left -= portion.volume
   }
@@ -330,51 +330,21 @@ fn Schedule.unload(edit self, delivery: Size) -> Leftover {
   Leftover { volume: 0, reason: :emptied }
 }
 
-// Returns how much of what's left in a truck goes into its next layer. A load is split evenly, so
-// that it doesn't end in a sliver.
-fn Schedule.next_portion(self, delivery: Size, left: Volume) -> Portion {
-  proved require delivery < @job.deliveries.size and left > 0 and @placed < @form_volume
-  proved require rules.placed_from(delivery, @layers) + left == @job.deliveries[delivery].volume
+// Returns the next layer's part of what's left in the truck whose turn it is.
+pub fn Schedule.next_portion(self, left: Volume) -> Portion {
+  spec delivery = @leftovers.size
 
-  claim result.delivery == delivery and result.volume <= left and @can_take(result)
+  proved require left > 0 and @placed < @form_volume
+
+  claim result.delivery == delivery and result.volume <= left
+  claim if rules.placed_from(delivery, @layers) + left == @job.deliveries.get(delivery)?.volume {
+    @can_take(result)
+  }
 
   prove surface(@layers) == form.lowest_level_for(@job.sections, @placed)
 
-  Portion { delivery, volume: layer_volume(@job, @placed, min(left, @form_volume - @placed)) }
-}
-
-// Returns the first layer's part of a volume that fits in the form, on top of what's been placed.
-fn layer_volume(job: Job, placed: Volume, fitting: Volume) -> Volume {
-  proved require is_valid(job) and fitting > 0
-  proved require placed + fitting <= room_below(job.sections, form.height(job.sections))
-
-  claim result == rules.even_part(job.sections, job.crew.max_layer_depth, placed, fitting)
-  claim 0 < result <= fitting
-  claim placed + result <= room_below(
-    job.sections,
-    form.lowest_level_for(job.sections, placed) + job.crew.max_layer_depth,
-  )
-
-  (bottom, limit) = (form.level_of(job.sections, placed), job.crew.max_layer_depth)
-  rise = form.level_of(job.sections, placed + fitting) - bottom
-  if rise <= limit { return fitting }
-
-  top = bottom + first_depth(rise, limit)
-  proof {
-    room_grows(job.sections, top, bottom + limit)
-    room_grows(job.sections, bottom + 1, top)
-    form.has_room_at(job.sections, bottom)
-  }
-
-  Int(form.volume_below(job.sections, top)) - placed
-}
-
-fn first_depth(rise: Int, limit: Length) -> Int {
-  require rise > limit
-
-  claim 0 < result <= limit and result == rules.even_depth(rise, limit)
-
-  rise.ceil_div(rise.ceil_div(limit))
+  fitting = min(left, @form_volume - @placed)
+  Portion { delivery: @leftovers.size, volume: layer_volume(@job, @placed, fitting) }
 }
 
 // The portion is its truck's next. It isn't empty, and fits in the form and in one layer.
@@ -416,12 +386,12 @@ fn Schedule.place(edit self, portion: Portion) -> Departure? {
     @pauses.size > (old @pauses).size or @layers.last()?.ends_at == unpaused
   }
 
-  arrival = @job.deliveries[portion.delivery].arrives_at
-  ready = max(arrival, @pump_ready_for(portion.delivery) else arrival)
+  source = @job.deliveries[portion.delivery]
+  ready = max(source.arrives_at, @pump_ready_for(portion.delivery) else source.arrives_at)
   last_chance = @last_chance(portion)
   if last_chance < ready { return :too_old }
 
-  soonest = @next_layer(portion, ready)
+  soonest = @next_layer(source, portion, ready)
   prove is_workable_layer(@job, @layers, portion.delivery, soonest)
   pause: Pause? = match wait_for(@job, @layers, soonest, last_chance) {
     :no_wait => none
@@ -435,7 +405,7 @@ fn Schedule.place(edit self, portion: Portion) -> Departure? {
     }
   }
 
-  added = @next_layer(portion, pause?.until else ready)
+  added = @next_layer(source, portion, pause?.until else ready)
   prove added == waiting.put_off(soonest, added.starts_at)
   prove is_workable_layer(@job, @layers, portion.delivery, added)
   if pause is some(needed) { @pauses.push(needed) }
@@ -460,24 +430,19 @@ fn Schedule.last_chance(self, portion: Portion) -> Int {
   deadline - seconds_to_pump(portion.volume, @job.crew.pump_rate)
 }
 
-fn Schedule.next_layer(self, portion: Portion, starts_at: Time) -> Layer {
-  proved require @can_take(portion) and @ends_within_clock(portion, starts_at)
-
-  claim result.bottom <= result.top
-  claim rules.sets_by_its_curves(@job, result)
-  claim rules.suits_the_crew(@job, result)
-
-  claim if starts_at >= ready_at(@job, @layers, portion.delivery) {
-    is_next_layer(@job, @layers, result)
-  }
-
-  @layer_from(@job.deliveries[portion.delivery], portion, starts_at)
-}
-
-// The portion's delivery is `source`, which needn't be in the job yet.
-fn Schedule.layer_from(self, source: Delivery, portion: Portion, starts_at: Time) -> Layer {
+// Returns the layer that a portion of `source` would make. That needn't be in the job yet.
+pub fn Schedule.next_layer(self, source: Delivery, portion: Portion, starts_at: Time) -> Layer {
   proved require is_valid_delivery(source, @job.mixes)
   proved require @placed + portion.volume <= @form_volume and @ends_within_clock(portion, starts_at)
+
+  claim if @job.deliveries.get(portion.delivery) == source and @can_take(portion) {
+    result.bottom <= result.top
+      and rules.sets_by_its_curves(@job, result)
+      and rules.suits_the_crew(@job, result)
+      and if starts_at >= ready_at(@job, @layers, portion.delivery) {
+        is_next_layer(@job, @layers, result)
+      }
+  }
 
   pace = @job.pace_of(source)
 
@@ -495,11 +460,4 @@ fn Schedule.layer_from(self, source: Delivery, portion: Portion, starts_at: Time
     ends_at: starts_at + seconds_to_pump(portion.volume, @job.crew.pump_rate),
     lowest_vibrated: lowest_reached(@layers, @job.crew.vibrator_reach),
   }
-}
-
-fn seconds_to_pump(volume: Volume, rate: LitersPerHour) -> Int {
-  claim result == rules.pumping_time(volume, rate)
-
-  per_hour = rate * liter
-  Int((i128(volume) * 3600 + per_hour - 1) / per_hour)
 }

@@ -1,5 +1,6 @@
 import ./form { Section }
 import ./samples { hour, plain_job, truckload }
+import ./units { liter }
 
 const strong = 1_000_000
 
