@@ -2,13 +2,14 @@
 
 import ./src/job { Job, Problem }
 import ./src/layer { Layer, Seam, find_seams }
-import ./src/ordering { Load, OrderEnding, add_loads, find_ending, has_loads }
+import ./src/ordering { OrderEnding, add_loads, find_ending, has_loads }
 import ./src/peak { Peak, find_peaks, is_peak }
 import ./src/physics { load_fades }
 import ./src/pressure { tie_loads }
 import ./src/rules
 import ./src/schedule { Leftover, Pause, Schedule }
 import ./src/supply { Supply }
+import ./src/timing { Load }
 import ./src/units { Newtons, Time, Volume }
 import ./src/validity { is_tied, is_valid, is_valid_supply }
 

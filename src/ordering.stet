@@ -3,20 +3,16 @@
 part proofs/ordering
 
 import ./delays { is_next_layer }
-import ./dispatch { Constraint, Slot, first_slot, is_ready, truck_for }
+import ./dispatch { first_slot }
 import ./job { Delivery, Job }
 import ./layer { Layer }
 import ./physics
-import ./promises { can_be_sent, can_start, is_poured_as_ordered, is_back, is_on_sale }
+import ./promises { can_be_sent, can_start, is_poured_as_ordered }
 import ./rules
 import ./schedule { Schedule, followed_by, still_matches_replay }
 import ./supply { PlantTime, Supply, latest_closing }
-import ./units { Volume }
-import ./validity { is_valid_supply }
+import ./timing { Load, can_order, is_candidate, is_size, time_load }
 import ./waiting
-
-// A truckload to order from the plant.
-pub data Load { delivery: Delivery, held_by: Constraint }
 
 // Why an order has no more loads. It's the first of these that applies.
 pub type OrderEnding =
@@ -28,30 +24,6 @@ pub type OrderEnding =
   | too_old
   // This tie stops a load of one step.
   | halted(Size)
-
-spec fn can_order(planned: Schedule, given: Supply) -> Bool {
-  planned.is_settled() and is_valid_supply(given, planned.job.mixes)
-}
-
-// It's whole steps that fit in a truck, and no more than the fewest that would fill the form.
-spec fn is_size(planned: Schedule, given: Supply, volume: Int) -> Bool {
-  0 < volume <= given.truck_volume
-    and volume % given.step == 0
-    and volume - given.step < planned.form_volume - planned.placed
-}
-
-// The load can be sent, if the plant is still open. It can start on arrival, and would be pumped in
-// time if it never had to pause.
-spec fn is_candidate(planned: Schedule, given: Supply, load: Delivery) -> Bool {
-  job = planned.job
-  planned.placed < planned.form_volume
-    and is_on_sale(load, given)
-    and is_size(planned, given, load.volume)
-    and is_ready(planned, given, load.mixed_at)
-    and is_back(job.deliveries, planned.layers, given, load.truck, load.mixed_at)
-    and can_start(job, planned.layers, load.mix, load.volume, load.arrives_at)
-    and planned.time_to_pump(load.volume) <= given.seconds_on_site(job.mixes)
-}
 
 // Added to `planned`, it all goes in or fills the form.
 spec fn would_go_in(planned: Schedule, load: Delivery) -> Bool {
@@ -116,7 +88,11 @@ pub fn find_ending(planned: Schedule, given: Supply) -> OrderEnding {
 
   slot = first_slot(planned, given)
   step = time_load(planned, given, slot, given.step, latest_closing) catch setback {
-    return setback
+    return match setback {
+      :too_old => :too_old
+      :after_closing => :closed
+      :overloads(tie) => :halted(tie)
+    }
   }
 
   :halted(tie_that_stops(edit trial, given, step.delivery) else panic("one step would go in"))
@@ -174,49 +150,16 @@ fn next_load(edit planned: Schedule, given: Supply, closes_at: PlantTime) -> Loa
     }
 
     load = time_load(planned, given, slot, steps * given.step, closes_at) catch _ { continue }
-    has_seam = planned.has_set_by(load.delivery.arrives_at)
+    has_seam = has_set_by(planned, load.delivery.arrives_at)
     if has_seam and largest is not none { continue }
     if tie_that_stops(edit planned, given, load.delivery) is not none { continue }
 
     // No size is mixed before the slot, so if that's too late, they all leave a seam.
-    if not has_seam or planned.has_set_by(slot.time + given.drive) { return load }
+    if not has_seam or has_set_by(planned, slot.time + given.drive) { return load }
     largest = load
   }
 
   largest
-}
-
-// Returns a load of one size at its own time, or fails with what keeps it from starting.
-fn time_load(
-  planned: Schedule,
-  given: Supply,
-  slot: Slot,
-  volume: Volume,
-  closes_at: PlantTime,
-) -> Load fails OrderEnding {
-  proved require can_order(planned, given) and planned.placed < planned.form_volume
-  proved require is_ready(planned, given, slot.time) and is_size(planned, given, volume)
-
-  claim never panics
-  claim terminates
-  claim never (fails :complete)
-  claim if succeeds {
-    is_candidate(planned, given, result.delivery)
-      and slot.time <= result.delivery.mixed_at <= closes_at
-  }
-
-  if not planned.can_pump_within(volume, given.seconds_on_site(planned.job.mixes)) { fail :too_old }
-  if slot.time > closes_at { fail :closed }
-
-  soonest = truckload_for(planned, given, slot, volume)
-  match planned.first_wait(soonest.delivery, closes_at + given.drive) {
-    :no_wait => soonest
-    :pause(wait) => {
-      later = Slot { time: wait.until - given.drive, held_by: :tie(wait.tie) }
-      truckload_for(planned, given, later, volume)
-    }
-    :too_long(tie) => fail :halted(tie)
-  }
 }
 
 // Returns the tie that keeps a load from all going in or filling the form, if there's one.
@@ -247,15 +190,7 @@ fn tie_that_stops(edit planned: Schedule, given: Supply, load: Delivery) -> Size
   }
 }
 
-fn truckload_for(planned: Schedule, given: Supply, slot: Slot, volume: Volume) -> Load {
-  delivery = Delivery {
-    truck: truck_for(planned, given, slot.time) else panic("no truck is back"),
-    mix: given.mix,
-    volume,
-    temperature: given.temperature,
-    mixed_at: slot.time,
-    arrives_at: slot.time + given.drive,
-  }
-
-  Load { delivery, held_by: slot.held_by }
+// Returns whether the top layer has set by `time`, so that one started then would leave a seam.
+fn has_set_by(planned: Schedule, time: Int) -> Bool {
+  planned.layers.last() is some(newest) and newest.sets_at <= time
 }

@@ -4,14 +4,13 @@ part proofs/schedule
 
 import ./delays { is_next_layer, had_to_leave, is_workable_layer, ready_at }
 import ./form { room_below }
-import ./job { Delivery, DeliveryTime, Job }
+import ./job { Delivery, Job }
 import ./layer { Layer, is_stacked, lowest_reached, surface }
-import ./promises
 import ./pumping { layer_volume, seconds_to_pump }
 import ./rules
 import ./units { Time, Volume }
 import ./validity { is_valid, is_valid_delivery }
-import ./waiting { Wait, wait_for }
+import ./waiting { wait_for }
 
 // Why a truck left.
 pub type Departure =
@@ -234,55 +233,9 @@ pub fn Schedule.pump_ready_for(self, delivery: Size) -> Int? {
   if newest.delivery == delivery { newest.ends_at } else { newest.ends_at + @job.crew.changeover }
 }
 
-// Returns whether the top layer has set by `time`, so that one started then would leave a seam.
-pub fn Schedule.has_set_by(self, time: Int) -> Bool {
-  @layers.last() is some(newest) and newest.sets_at <= time
-}
-
 // The seconds that it takes to empty a truck that holds `volume`, or fill the form, with no pause.
 pub spec fn Schedule.time_to_pump(self, volume: Int) -> Int {
   rules.unpaused_time(@job.sections, @job.crew, @placed, min(volume, @form_volume - @placed))
-}
-
-// Returns whether one more truckload could be emptied, or fill the form, in so many seconds if it
-// never had to pause.
-pub fn Schedule.can_pump_within(self, volume: Volume, seconds: Int) -> Bool {
-  claim result == (@time_to_pump(volume) <= seconds)
-
-  goal = @placed + min(volume, @form_volume - @placed)
-  var placed = @placed, spare = seconds
-  while placed < goal and spare >= 0 {
-    invariant spare - rules.unpaused_time(@job.sections, @job.crew, placed, goal - placed)
-      == seconds - @time_to_pump(volume)
-    decreases goal - placed
-
-    next = layer_volume(@job, placed, goal - placed)
-    spare -= seconds_to_pump(next, @job.crew.pump_rate)
-    placed += next
-  }
-
-  spare >= 0
-}
-
-// Returns how long the first layer of one more delivery would wait for the ties, if it may start as
-// late as `latest`. A layer pushes like a liquid however old it is, so its mixing time has no say.
-pub fn Schedule.first_wait(self, source: Delivery, latest: DeliveryTime) -> Wait {
-  proved require @is_settled() and is_valid_delivery(source, @job.mixes)
-  proved require source.volume > 0 and @placed < @form_volume
-  proved require (@pump_ready_for(@leftovers.size) else source.arrives_at)
-    <= source.arrives_at
-    <= latest
-  proved require @time_to_pump(source.volume) <= 100_000_000_000
-
-  claim match result {
-    :no_wait => promises.can_start(@job, @layers, source.mix, source.volume, source.arrives_at)
-    :pause(pause) => source.arrives_at < pause.until <= latest
-      and promises.can_start(@job, @layers, source.mix, source.volume, pause.until)
-    :too_long(_) => true
-  }
-
-  first = @next_layer(source, @next_portion(source.volume), source.arrives_at)
-  wait_for(@job, @layers, first, latest)
 }
 
 // When a truck that still holds `left` would be done, if it never had to pause.

@@ -5,8 +5,9 @@ import ../pour { Order, Plan }
 import ../src/dispatch { Constraint }
 import ../src/job { Delivery, Job }
 import ../src/mix { StiffeningPoint }
-import ../src/ordering { Load, OrderEnding }
+import ../src/ordering { OrderEnding }
 import ../src/supply { Supply }
+import ../src/timing { Load }
 import ./model { Changeover, Lift, Site, overloaded, poured, random_job }
 
 // Every random mix has stopped stiffening after so many seconds.
