@@ -10,7 +10,7 @@ import ./physics
 import ./promises { can_be_sent, can_start, is_poured_as_ordered }
 import ./rules
 import ./schedule { Schedule, followed_by, still_matches_replay }
-import ./supply { PlantTime, Supply, latest_closing }
+import ./supply { Supply, latest_closing }
 import ./timing { Load, can_order, is_candidate, is_size, time_load }
 import ./waiting
 
@@ -65,7 +65,7 @@ pub fn add_loads(edit planned: Schedule, given: Supply) -> List<Load> {
     invariant planned.is_settled() and has_loads(planned, old planned.job, given, loads)
     decreases planned.form_volume - planned.placed
 
-    load = next_load(edit planned, given, given.closes_at) else break
+    load = next_load(edit planned, given) else break
     spec before = planned
     _ = planned.add(load.delivery)
     proof still_matches_replay(before, planned, load.delivery)
@@ -83,11 +83,13 @@ pub fn find_ending(planned: Schedule, given: Supply) -> OrderEnding {
 
   if planned.placed == planned.form_volume { return :complete }
 
+  // What's left to tell is what would happen if the plant stayed open as long as it can.
+  open_late = Supply { ..given, closes_at: latest_closing }
   var trial = copy planned
-  if next_load(edit trial, given, latest_closing) is not none { return :closed }
+  if next_load(edit trial, open_late) is not none { return :closed }
 
-  slot = first_slot(planned, given)
-  step = time_load(planned, given, slot, given.step, latest_closing) catch setback {
+  slot = first_slot(planned, open_late)
+  step = time_load(planned, open_late, slot, given.step) catch setback {
     return match setback {
       :too_old => :too_old
       :after_closing => :closed
@@ -95,30 +97,22 @@ pub fn find_ending(planned: Schedule, given: Supply) -> OrderEnding {
     }
   }
 
-  :halted(tie_that_stops(edit trial, given, step.delivery) else panic("one step would go in"))
+  :halted(tie_that_stops(edit trial, open_late, step.delivery) else panic("one step would go in"))
 }
 
 // Returns the largest load that leaves no seam under it, or the largest of all if they all do.
 // Every size is tried from the largest down, since one may go in where a smaller one wouldn't. It
 // can be split into thinner layers, or be mixed later and find the concrete below it stiffer.
-fn next_load(edit planned: Schedule, given: Supply, closes_at: PlantTime) -> Load? {
+fn next_load(edit planned: Schedule, given: Supply) -> Load? {
   proved require can_order(planned, given) and planned.placed < planned.form_volume
 
   claim planned == old planned
-  claim if result is some(load) and closes_at <= given.closes_at {
-    keeps_promises(planned, given, load.delivery)
-  }
+  claim if result is some(load) { keeps_promises(planned, given, load.delivery) }
 
   // If any size could be ordered, there's a load, and it only leaves a seam if that size would.
   claim every steps: Int {
     if is_size(planned, given, steps * given.step)
-        and time_load(
-          planned,
-          given,
-          first_slot(planned, given),
-          steps * given.step,
-          closes_at,
-        ) returns other
+        and time_load(planned, given, first_slot(planned, given), steps * given.step) returns other
         and would_go_in(planned, other.delivery) {
       result is some(load)
         and if leaves_seam(planned, load.delivery) { leaves_seam(planned, other.delivery) }
@@ -137,19 +131,17 @@ fn next_load(edit planned: Schedule, given: Supply, closes_at: PlantTime) -> Loa
   var largest: Load? = none
   for steps in reverse 1..most + 1 {
     invariant planned == old planned
-    invariant if largest is some(load) and closes_at <= given.closes_at {
-      keeps_promises(planned, given, load.delivery)
-    }
+    invariant if largest is some(load) { keeps_promises(planned, given, load.delivery) }
 
     // Each larger size leaves a seam, if it can be ordered at all.
     invariant every larger in steps..most + 1 {
-      if time_load(planned, given, slot, larger * given.step, closes_at) returns other
+      if time_load(planned, given, slot, larger * given.step) returns other
           and would_go_in(planned, other.delivery) {
         largest is not none and leaves_seam(planned, other.delivery)
       }
     }
 
-    load = time_load(planned, given, slot, steps * given.step, closes_at) catch _ { continue }
+    load = time_load(planned, given, slot, steps * given.step) catch _ { continue }
     has_seam = has_set_by(planned, load.delivery.arrives_at)
     if has_seam and largest is not none { continue }
     if tie_that_stops(edit planned, given, load.delivery) is not none { continue }
@@ -169,9 +161,7 @@ fn tie_that_stops(edit planned: Schedule, given: Supply, load: Delivery) -> Size
   claim never panics
   claim planned == old planned
   claim (result is none) == would_go_in(planned, load)
-  claim if result is none and load.mixed_at <= given.closes_at {
-    keeps_promises(planned, given, load)
-  }
+  claim if result is none { keeps_promises(planned, given, load) }
 
   prove load.arrives_at + planned.time_to_pump(load.volume) <= planned.job.workable_until(load)
   outcome = planned.try_out(load)

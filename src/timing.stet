@@ -6,7 +6,7 @@ import ./promises { can_start, is_back, is_on_sale }
 import ./pumping { layer_volume, seconds_to_pump }
 import ./rules
 import ./schedule { Schedule }
-import ./supply { PlantTime, Supply }
+import ./supply { Supply }
 import ./units { Volume }
 import ./validity { is_valid_delivery, is_valid_supply }
 import ./waiting { Wait, wait_for }
@@ -34,45 +34,39 @@ pub spec fn is_size(planned: Schedule, given: Supply, volume: Int) -> Bool {
     and volume - given.step < planned.form_volume - planned.placed
 }
 
-// The load can be sent, if the plant is still open. It can start on arrival, and would be pumped in
-// time if it never had to pause.
+// The load can be sent, can start on arrival, and would be pumped in time if it never had to pause.
 pub spec fn is_candidate(planned: Schedule, given: Supply, load: Delivery) -> Bool {
   job = planned.job
   planned.placed < planned.form_volume
     and is_on_sale(load, given)
     and is_size(planned, given, load.volume)
     and is_ready(planned, given, load.mixed_at)
+    and load.mixed_at <= given.closes_at
     and is_back(job.deliveries, planned.layers, given, load.truck, load.mixed_at)
     and can_start(job, planned.layers, load.mix, load.volume, load.arrives_at)
     and planned.time_to_pump(load.volume) <= given.seconds_on_site(job.mixes)
 }
 
 // Returns a load of one size at its own time, or fails with what keeps it from starting.
-pub fn time_load(
-  planned: Schedule,
-  given: Supply,
-  slot: Slot,
-  volume: Volume,
-  closes_at: PlantTime,
-) -> Load fails Setback {
+pub fn time_load(planned: Schedule, given: Supply, slot: Slot, volume: Volume) -> Load
+    fails Setback {
   proved require can_order(planned, given) and planned.placed < planned.form_volume
   proved require is_ready(planned, given, slot.time) and is_size(planned, given, volume)
 
   claim never panics
   claim terminates
   claim if succeeds {
-    is_candidate(planned, given, result.delivery)
-      and slot.time <= result.delivery.mixed_at <= closes_at
+    is_candidate(planned, given, result.delivery) and slot.time <= result.delivery.mixed_at
   }
 
   if not can_pump_within(planned, volume, given.seconds_on_site(planned.job.mixes)) {
     fail :too_old
   }
 
-  if slot.time > closes_at { fail :after_closing }
+  if slot.time > given.closes_at { fail :after_closing }
 
   soonest = truckload_for(planned, given, slot, volume)
-  match first_wait(planned, soonest.delivery, closes_at + given.drive) {
+  match first_wait(planned, soonest.delivery, given.closes_at + given.drive) {
     :no_wait => soonest
     :pause(wait) => {
       later = Slot { time: wait.until - given.drive, held_by: :tie(wait.tie) }
