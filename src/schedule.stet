@@ -28,9 +28,6 @@ pub data Leftover { volume: Volume, reason: Departure }
 // overloaded if it were any shorter.
 pub data Pause { before_layer: Size, from: Time, until: Time, tie: Size }
 
-// What comes of a delivery. `last_pause` is the pour's, so it may be for an earlier one.
-pub data Outcome { reason: Departure, last_pause: Pause? }
-
 // The part of a delivery that's to become the next layer.
 pub type Portion { delivery: Size, volume: Volume }
 
@@ -167,24 +164,27 @@ pub fn Schedule.add(edit self, source: Delivery) -> Departure {
   leftover.reason
 }
 
-// Returns what would come of one more delivery. It pours it and takes it out again, since a copy of
-// the schedule would include every point of the job's curves.
-pub fn Schedule.try_out(edit self, source: Delivery) -> Outcome {
+// One more delivery would all go in, or fill the form.
+pub spec fn would_go_in(planned: Schedule, source: Delivery) -> Bool {
+  after = followed_by(planned, source) else return false
+  after.leftovers.last()?.reason is some(:emptied | :form_full)
+}
+
+// Adds a delivery only if it all goes in or fills the form, and returns whether it did. One that
+// doesn't is taken out again, which is much quicker than trying it on a copy of the whole job.
+pub fn Schedule.try_add(edit self, source: Delivery) -> Bool {
   proved require @is_settled() and is_valid_delivery(source, @job.mixes)
 
-  claim self == old self
-  claim followed_by(old self, source) is some(after)
-    and result.reason == after.leftovers.last()?.reason
-    and result.last_pause == after.pauses.last()
+  claim result == would_go_in(old self, source)
+  claim if result { followed_by(old self, source) == self } else { self == old self }
 
   before = (copy @layers, copy @pauses, @placed)
-  reason = @add(source)
-  last_pause = @pauses.last()
+  if @add(source) is :emptied | :form_full { return true }
 
   (@layers, @pauses, @placed) = before
   _ = @job.deliveries.pop()
   _ = @leftovers.pop()
-  Outcome { reason, last_pause }
+  false
 }
 
 // Adds a delivery to the end of the job without pouring any of it, and returns its position.

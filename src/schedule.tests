@@ -112,3 +112,16 @@ test "a delivery that's added later is poured as if the job had always had it" {
   expect schedule.add(trucks[2]) == :form_full
   expect schedule == Schedule(plain_job(30_000, trucks))
 }
+
+test "a delivery that's tried stays if it all goes in, and otherwise leaves no trace" {
+  (first, fresh) = (truckload(1, 1000, 0), truckload(2, 1000, 0))
+  aging = truckload(2, 2000, -2 * hour, arrives_at: 0)
+  half_poured = Schedule(plain_job(30_000, [first, aging]))
+  expect half_poured.starts() == [0, 3240] and half_poured.reasons() == [:emptied, :too_old]
+
+  var schedule = Schedule(plain_job(30_000, [first]))
+  expect not schedule.try_add(aging)
+  expect schedule == Schedule(plain_job(30_000, [first]))
+  expect schedule.try_add(fresh)
+  expect schedule == Schedule(plain_job(30_000, [first, fresh]))
+}

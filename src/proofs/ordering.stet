@@ -1,6 +1,17 @@
-// Shows that a load which could start on arrival does so once it's poured.
+// Shows that a load which has been timed, and goes in, keeps the promises about it.
 
 part of ordering
+
+proof fn promises_are_kept(planned: Schedule, given: Supply, load: Delivery) {
+  require can_order(planned, given), is_candidate(planned, given, load), would_go_in(planned, load)
+
+  claim keeps_promises(planned, given, load)
+
+  if followed_by(planned, load) is some(after) {
+    prove after.layers.size > planned.layers.size
+    starts_on_arrival(after, planned.layers.size)
+  }
+}
 
 // A delivery's first layer starts on arrival, if the changeover is over and the ties allow it.
 proof fn starts_on_arrival(planned: Schedule, at: Int) {
