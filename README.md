@@ -1,12 +1,10 @@
 # pour
-A library that plans the pour of a tall concrete wall, for a planning program in C. You give it the wall's sections, its ties, each mix's setting curves and the deliveries. It places each truckload in layers, as early as the ties allow, and returns the tie loads, the pauses, and the seams where a layer set before it was covered. It can also work out the deliveries for you, as an order for the plant.
+This library plans the pour of a tall concrete wall, for a planning program in C. You give it the wall's sections, its ties, each mix's setting curves and the deliveries. It places each truckload in layers, as early as the ties allow, and returns the tie loads, the pauses, and the seams where a layer set before it was covered. It can also work out the deliveries for you, as an order for the plant.
 
-Its answers are only as good as the curves, and don't replace a formwork design. NOTES.md lists what the model assumes. It has these limits:
-- The vibrator counts as loosening every layer within its reach, even one that has set. So loads are overstated where the layer below is really hard, as on a second day's pour.
-- A section that ends below its neighbor needs a lid. An open step would spill.
-- For deliveries that you give, nothing checks that a truck is back before its next load is mixed.
+Its answers are only as good as the curves, and don't replace a formwork design, so read [its limits](#limits). NOTES.md has its exact rules, and AGENTS.md has a map of the code.
 
 ## Build it and try it
+These commands build the library and a sample planner, and print three pour sheets.
 
     stet build --lib c pour.stet -o dist/c
     cc -O2 -iquote dist/c hosts/c/planner.c dist/c/libpour.a -pthread -o dist/planner
@@ -14,10 +12,12 @@ Its answers are only as good as the curves, and don't replace a formwork design.
     dist/planner 32           # at 32 °C it needs none, but a late truck leaves a seam
     dist/planner --order 3    # what to order at 3 °C, and its pour sheet
 
-To ship it, write `stet release` for `stet build`. That proves the claims first, and until then the header lists them as not proved.
+The examples below build in the same way. To ship the library, write `stet release` for `stet build`, which proves its claims first.
 
-## Call it
-This builds in the same way. Lengths are in millimeters, volumes in cubic millimeters, loads in newtons and times in seconds. A truckload of cubic millimeters overflows an `int`, so convert it with `pour_from_liters`. dist/c/pour.h describes the types, and gives each field's range.
+## Plan a pour
+Lengths are in millimeters, volumes in cubic millimeters, loads in newtons and times in seconds, so Unix time will do. A truckload's volume overflows an `int`, so convert it with `pour_from_liters`. The header, dist/c/pour.h, describes each field and gives its range.
+
+This program plans one truckload, and prints `Wait 48 minutes`.
 
 ```c
 #include "pour.h"
@@ -47,36 +47,30 @@ int main(void) {
 
   pour_PauseSlice pauses = pour_Plan_pauses(&plan.ok);
   for (size_t at = 0; at < pauses.size; at++) {
-    printf("Wait %g minutes\n", (pauses.data[at].until - pauses.data[at].from) / 60.0);  // 48
+    printf("Wait %g minutes\n", (pauses.data[at].until - pauses.data[at].from) / 60.0);
   }
 
   pour_drop_Plan(&plan.ok);
 }
 ```
 
-| Call | It returns |
+| Call | What it returns |
 |-|-|
-| `pour_Plan_ending` | The first of these that applies: the form is `full`, a tie `halted` the pour, too little was ordered (`out_of_concrete`), or enough was and some was `sent_back`. That names the first delivery to take any back, by its position in the job's list |
+| `pour_Plan_ending` | The first of these that applies: the form is `full`, a tie `halted` the pour, too little was ordered (`out_of_concrete`), or enough was and some was `sent_back` |
 | `pour_Plan_layers` | Each layer's truck, mixing time, volume, heights and times |
 | `pour_Plan_pauses` | Each wait, and the tie that needs it |
 | `pour_Plan_seams` | Each joint whose lower layer had already set |
 | `pour_Plan_peaks` | Each tie's greatest load |
-| `pour_Plan_loads_at` | Each tie's load at any time. Free it with `pour_drop_IntList` |
+| `pour_Plan_loads_at` | Each tie's load at any time, in a list that you free with `pour_drop_IntList` |
 | `pour_Plan_leftovers` | What each truck takes back, and why |
 | `pour_Plan_unfilled` | The room that's left in the form |
 
-Slices last until their plan is dropped. A plan only holds for its own times and temperatures, so make a new one when a truck comes early, late or cold. **Move a late truck down the list,** behind those that will now arrive before it. Deliveries are poured as they're listed, so a load that's already on site would wait for it, and could go back as too old.
-
-The crew's `changeover` is the time that it takes one truck to pull out and the next to back up to the pump, from 0 to 100,000,000 seconds. It's 0 if you leave it out, as above, and `.changeover = 300` allows five minutes. A layer can't start until that long after a layer from another delivery has ended, even if both came in the same truck. It runs whether or not the next truck has arrived, so one that comes late enough loses no time. It isn't listed as a pause, but the concrete goes on aging, so it can shorten a pause, leave a seam or send a load back as too old.
-
-A job that doesn't make sense, such as one with a band of wall that no tie holds, fails with a `pour_Problem`, which `pour_describe` puts into words. A number outside its range stops the call, and `pour_stopped()` says why. **Without `pour_TRY`, that aborts the program.**
-
-A wall of 1,000 layers and 10,000 ties takes about 2 seconds and 14 MB. The time grows faster than the layers do, so 10,000 of them take over a minute.
+The crew can also have a `changeover`, which is the time that it takes to change trucks at the pump, and is 0 if you leave it out. It runs from the end of the last layer, whether or not the next truck has arrived. It isn't listed as a pause, but the concrete goes on aging, so it can shorten a pause, leave a seam or send a load back as too old.
 
 ## Work out an order
-`pour_Order_new` takes a job and a supply, and adds loads until the form is full. Each is mixed as early as it can be without waiting on site to start, so it arrives no sooner than the changeover ends. Of the sizes that will go in, it's the largest that leaves no seam under it, or the largest of all if they all do. Loads are chosen one at a time, so **an order may fall short where one with a seam would have filled the form.** NOTES.md has the exact rules.
+`pour_Order_new` takes a job and a supply, and adds loads after the job's own deliveries until the form is full. Each load is mixed as early as it can be without waiting on site to start. Of the sizes that will go in, it's the largest that leaves no seam under it, or the largest of all if they all do.
 
-The job's own deliveries come first, so to reorder in mid-pour, list those that are already mixed. A canceled one can stay in the list with a volume of 0. **Also set `opens_at` to the present time, if that's later than the plant's opening.** The library doesn't know what time it is, and could otherwise ask for a load in the past. If the plant has closed by then, the supply is refused.
+This program orders two loads of 1,000 liters, to be mixed at minutes 0 and 54.
 
 ```c
 #include "pour.h"
@@ -108,30 +102,50 @@ int main(void) {
   pour_LoadSlice loads = pour_Order_loads(&order.ok);
   for (size_t at = 0; at < loads.size; at++) {
     pour_Delivery load = loads.data[at].delivery;
-    printf("Mix %g liters at minute %g\n", load.volume / 1e6, load.mixed_at / 60.0);  // 0 and 54
+    printf("Mix %g liters at minute %g\n", load.volume / 1e6, load.mixed_at / 60.0);
   }
 
   pour_drop_Order(&order.ok);
 }
 ```
 
-| Call | It returns |
+| Call | What it returns |
 |-|-|
-| `pour_Order_loads` | Each load's `delivery`, and in `held_by`, what keeps it from being mixed a second sooner: the `pump` with its changeover, a `truck`, the `plant` or a `tie`. The slice lasts until the order is dropped |
-| `pour_Order_ending` | The first of these that applies: the order is `complete`, the plant `closed` too soon for another load, a load of one step would be `too_old` whatever the ties could take, or a tie `halted` it. The loads so far are kept |
-| `pour_Order_plan` | The plan of the job with the loads after its own deliveries. Call it as `pour_Order_plan(&order.ok, &plan)`, and free that copy with `pour_drop_Plan` |
+| `pour_Order_loads` | Each load's `delivery`, and in `held_by`, what keeps it from being mixed a second sooner: the `pump` with its changeover, a `truck`, the `plant` or a `tie` |
+| `pour_Order_ending` | The first of these that applies: the order is `complete`, the plant `closed` too soon for another load, a load of one step would be `too_old` whatever the ties could take, or a tie `halted` it |
+| `pour_Order_plan` | The plan of the job with the loads added. Call it as `pour_Order_plan(&order.ok, &plan)`, and free that copy with `pour_drop_Plan` |
 
-A supply that doesn't make sense fails with a `pour_Problem`, as a job does. A number outside these ranges stops the call:
+An order that falls short keeps the loads that it has. A slice lasts until its plan or its order is dropped.
 
-| Field | Range |
-|-|-|
-| `step` | At least 1 mm³ |
-| `truck_volume` | Not negative. It's refused unless it's from 1 to 1,000 steps |
-| `drive`, `return_trip`, `gap` | 0 to 100,000,000 s |
-| `opens_at`, `closes_at` | Within 99,900,000,000 s of 0, so Unix time will do |
-| `mix`, `temperature`, `trucks` | As for a delivery: a position in the job's mixes, −100 to 100 °C, and any numbers |
+## Late trucks and reordering
+A plan only holds for its own times and temperatures, so make a new one when a truck comes early, late or cold.
 
-An order's time grows with the steps to a truck, the number of ties, the layers and the square of the loads. These are for walls where most sizes have to be tried, because the ties can't take the larger ones or they'd leave a seam:
+**Move a late truck down the list,** behind those that will now arrive before it. Deliveries are poured one at a time as they're listed, so a load that's already on site would wait for it, and could go back as too old.
+
+**To reorder in mid-pour, list the deliveries that are already mixed, and set `opens_at` to the present time** if that's later than the plant's opening. The library doesn't know what time it is, and could otherwise ask for a load in the past. If the plant has closed by then, the supply is refused. A canceled delivery can stay in the list with a volume of 0.
+
+## Bad input
+A job or a supply that doesn't make sense fails with a `pour_Problem`, which `pour_describe` puts into words. For example, every band of the wall needs a tie, and a truck has to hold from 1 to 1,000 steps.
+
+The ranges of numbers are checked on every call. One that's out of range stops the call, and `pour_stopped()` says why. **Without `pour_TRY`, that aborts the program.**
+
+## Limits
+### Plans
+- The vibrator counts as loosening every layer within its reach, even one that has set, which overstates the loads on hard concrete. So **a second day's pour can halt on old concrete, if the vibrator reaches it.**
+- Pauses and halts are judged one layer at a time. Thinner layers, another order of trucks or a later start for an earlier layer might avoid them.
+- A section that ends below its neighbor needs a lid, since an open step would spill.
+- Nothing checks that the ties cover the wall's length.
+- The deliveries that you list are taken as given, even if a truck isn't back before its next load is mixed.
+
+### Orders
+- Loads are chosen one at a time, so other sizes for the earlier ones might fill the form, finish sooner or avoid a later seam. An order may even fall short where one with a seam would have filled the form.
+- **A smaller `truck_volume` may fill a wall whose order halts.**
+- A halted order's plan can end as `out_of_concrete`, so **read the order's ending before you send for more.**
+
+### Speed
+A plan of 1,000 layers and 10,000 ties takes about 2 seconds and 14 MB, and one of 10,000 layers takes over a minute. Ties that hold the whole height of the wall can make a plan or an order many times slower. The number of points on a stiffening curve counts for little.
+
+An order's time grows with the steps to a truck, the ties, the layers and the square of the loads. These times are for walls where most sizes have to be tried.
 
 | Loads | Ties | Steps to a truck | Seconds |
 |-|-|-|-|
@@ -141,54 +155,36 @@ An order's time grows with the steps to a truck, the number of ties, the layers 
 | 100 | 10,000 | 1,000 | 50 |
 | 1,000 | 1,000 | 32 | 7 |
 
-Tall ties cost more too: if all 100 hold the whole of a wall of 200 layers, the first of those orders can take up to 3 seconds.
-
-The points on a stiffening curve count for little. A 9 m wall of 24 loads, with 104 ties and 800 steps to a truck, takes about 2 seconds with a point every hour, and 3 with one every second for a day.
-
 ## What's proved
 If its numbers are in range, a job or a supply is refused just when it breaks a condition in src/validity.stet. Making a plan, reading its tie loads and working out an order can't overflow, crash or loop forever, though a large enough job could run out of memory.
 
-These hold for every plan that's returned, as long as the pour keeps to the plan's times.
-- **No tie is overloaded,** at any second during or after the pour. A load is what src/physics.stet defines from the supplied curves, and `pour_Plan_loads_at` returns exactly that.
-- **A peak is the greatest load that its tie takes at any second,** and its layer is the one whose start first brings that load.
-- **No concrete lies at a height that no tie holds.** Whether the ties also cover the wall's length isn't checked.
-- **Every layer keeps its truck and its mixing time.** It ages and sets at the pace that the warmth curve gives for its truck's temperature.
-- **Volumes add up exactly.** Each delivery equals its layers plus its leftover, each layer's top is where the concrete so far comes up to, and the layers never add up to more than the form holds.
-- **A seam is flagged wherever the lower layer had set when the next was started, and nowhere else.** Even the thinnest layer counts as covering the one below.
-- **No pause is longer than a tie needs.** Starting its layer at any second of the pause would overload the tie that it names. A pause begins when the truck is there, the pump is free and any changeover is over. A layer with no pause starts at that moment.
-- **No layer starts sooner than the changeover** after any layer from another delivery has ended.
+### Plans
+These hold for every plan, as long as the pour keeps to its times.
+- **No tie is overloaded** at any second during or after the pour, and no concrete lies at a height that no tie holds. A tie's load is what src/physics.stet defines from the supplied curves, and `pour_Plan_loads_at` returns exactly that.
+- **A peak is its tie's greatest load at any second,** and names the layer whose start first brings it.
+- **The vibrator loosens every layer within its reach,** and no other. Concrete pushes like a liquid while it's being pumped or vibrated.
+- **Every layer keeps its truck and its mixing time,** and ages and sets at the pace for its truck's temperature.
+- **Volumes add up exactly.** Each delivery equals its layers plus its leftover, and each layer's top is where the concrete so far comes up to. The form never overflows, and the unfilled room is its volume less what was placed.
+- **A seam is flagged wherever the lower layer had set when the next was started,** and nowhere else. Seams and pauses are each listed once, from the bottom up.
+- **Layers go in as the deliveries are listed.** None is empty or deeper than the crew's limit, each takes as long as the pump needs, and none ends after its concrete stops being workable.
+- **A layer starts as soon as its truck is there, the pump is free and any changeover is over,** unless a pause begins then. Starting it at any second of that pause would overload the tie that the pause names.
 - **A truck is only sent away if its next layer can't go in.** Either the form is full, or that layer can't be finished while it's workable, or it would overload the named tie at every second when it could start.
-- The unfilled room is the form's volume less what was placed. A plan ends as full just when no room is left.
-- A plan that isn't full ends as halted just when a truck was sent away for a tie, and no later one placed a layer.
-- **You're never told that the concrete ran out if you ordered enough.** A plan that's neither full nor halted ends as out of concrete just when the deliveries add up to less than the form holds. Otherwise it ends as sent back, and names the first delivery that took any concrete back.
-- Deliveries are poured in the order that they're listed. Each pause and seam is listed once, from the bottom up.
-- **The vibrator loosens every layer within its reach, whether or not it has set,** and no other. Concrete pushes like a liquid for as long as it's being pumped or vibrated.
-- No layer is empty or deeper than the crew's limit, and each takes as long as the pump needs for its volume.
-- No layer starts before its truck arrives or the last layer ends, and none ends after its concrete stops being workable.
+- **A plan's ending is true.** It's `full` just when no room is left. Otherwise it's `halted` just when a truck was sent away for a tie and no later one placed a layer. Failing that, it's `out_of_concrete` if the deliveries add up to less than the form holds, or else `sent_back`, with the position of the first delivery that took any back.
 
-Pauses and halts are judged one layer at a time, so the plan isn't proved to be the best one. Thinner layers, another order of trucks or a later start for an earlier layer might avoid them.
-
-These hold for every order that's returned. Here a load is a truckload that the order adds. The job's own deliveries are taken as given, so they may still wait, go back, or clash over a truck or the plant.
-- **The order's plan is the one that `pour_Plan_new` gives** for the job with the loads added at the end, so all of the above holds for it.
+### Orders
+These hold for the loads that an order adds. The job's own deliveries may still wait, go back, or clash over a truck or the plant.
+- **The order's plan is the one that `pour_Plan_new` gives** for the job with the loads at its end, so all of the above holds for it.
 - **Each load starts on arrival and all goes in,** though it may pause between layers. The one that fills the form may have less than a step left over.
-- **No load is mixed before its truck is back** from every earlier trip, whether that was for the order or for one of the job's own deliveries. A delivery with no concrete isn't a trip.
-- **No load is mixed when the plant can't mix it:** before opening, after closing, or sooner than the gap after any earlier delivery with concrete in it was mixed.
-- Each load is a whole number of steps that fits in one of the supply's trucks. It has the supply's mix and temperature, and arrives one drive after it's mixed.
-- **An order is complete just when it fills the form.** Its plan may still have seams.
-
-This is proved of the step that chooses each load:
-- **It only chooses a load that leaves a seam if every size that could be ordered would leave one,** and only gives up if no size could be. Each size is taken at the time that the library works out for it. That this is its earliest, and that no size is wrongly ruled out as it's timed, are only tested.
-
-Why an order falls short is only tested. Loads are chosen one at a time, so other sizes for the earlier ones might fill the form, finish sooner or avoid a later seam.
+- **No load is mixed before its truck is back** from every earlier delivery that brought concrete. Nor is one mixed before opening, after closing, or sooner than the gap after any such delivery was mixed.
+- **Each load is a whole number of steps that fits in one of the supply's trucks.** It has the supply's mix and temperature, and arrives one drive after it's mixed.
+- **An order is `complete` just when it fills the form.** Its plan may still have seams.
+- **The step that chooses a load only leaves a seam if every size that could be ordered would,** and only gives up if no size could be. This takes each size at the time that the library works out for it.
 
 ## What's only tested
-- That whole plans match a slow model that tries every second (tests/model.tests).
-- That an order has every load that it could, each of the size that the rules choose and as early as they allow, on the first truck that's back. The same goes for what holds each load back, and which ending an incomplete order gets. They all match a slow model that tries every size at every second (tests/order_model.tests).
-- That a delivery with no concrete makes no difference to an order's loads or its ending. No claim compares two orders.
-- That a changeover of 0 gives the answers that the library gave before it had one. The tests from then still run, and the models try each job both with and without one.
-- That for the same deliveries, other setting times give the same tie loads, pauses and halts. No claim compares two plans.
-- That a truckload goes into the fewest layers, of equal depth. The proofs only show that each layer follows the formula in src/rules.stet.
-- Which problem a refusal names, and which tie is named when several would be overloaded.
-- The C interface, `pour_from_liters`, the examples above, an order's speed and the sample planner (hosts/c/tests.c, hosts/c/speed_tests.c, hosts/c/planner_tests.c and test/hosts.sh).
-
-The ranges of numbers from C are checked on every call.
+- Whole plans match a slow model that tries every second (tests/model.tests).
+- Whole orders match a slow model that tries every size at every second (tests/order_model.tests). Only that shows that each load is as early and as large as the rules allow, that no size is wrongly ruled out as it's timed, and that the first truck that's back takes it. The same goes for what holds a load back, and why an order falls short.
+- A delivery with no concrete makes no difference to an order's loads or its ending.
+- For the same deliveries, other setting times give the same tie loads, pauses and halts.
+- A truckload goes into the fewest layers, of equal depth. The proofs only show that each layer follows the formula in src/rules.stet.
+- A refusal names the right problem, and the first tie is named when several would be overloaded.
+- The C interface, `pour_from_liters`, the examples above and the sample planner work as described, and some large orders finish in time (test/hosts.sh).
