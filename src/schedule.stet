@@ -2,7 +2,7 @@
 
 part proofs/schedule
 
-import ./delays { is_next_layer, had_to_leave, is_workable_layer, ready_at }
+import ./delays { had_to_leave, is_next_layer, is_workable_layer, ready_at }
 import ./form { room_below }
 import ./job { Delivery, Job }
 import ./layer { Layer, is_stacked, lowest_reached, surface }
